@@ -1,0 +1,101 @@
+// Who gets aboard, and what that does to the sled's weight and balance.
+import ./athletes { Athlete, Centimeters, Speed }
+import ./plan { Seat, seat_count }
+
+pub const empty_sled_kilograms = 210
+
+// How things stood when an athlete left the ice.
+pub data Jump { athlete: Athlete, gap: Centimeters, speed: Speed }
+
+pub fn Jump.is_within_reach(self) -> Bool { @gap <= @athlete.reach }
+pub fn Jump.is_slow_enough(self) -> Bool { @speed <= @athlete.catch_speed }
+
+pub type Place = empty | taken(Jump) | missed(Jump)
+
+pub fn Place.is_taken(self) -> Bool { self is :taken(_) }
+
+pub fn Place.jump(self) -> Jump? {
+  match self {
+    :empty => none
+    :taken(jump) | :missed(jump) => jump
+  }
+}
+
+fn Place.kilograms(self) -> Int {
+  if self is :taken(jump) { jump.athlete.kilograms } else { 0 }
+}
+
+// The rule is written out again here, so that it doesn't rest on the functions that apply it.
+spec fn is_fair(place: Place) -> Bool {
+  match place {
+    :empty => true
+    :taken(jump) => jump.gap <= jump.athlete.reach and jump.speed <= jump.athlete.catch_speed
+    :missed(jump) => jump.gap > jump.athlete.reach or jump.speed > jump.athlete.catch_speed
+  }
+}
+
+pub type Crew { pub readonly places: [Place; 4] }
+  claim every place in @places { is_fair(place) }
+
+pub fn Crew.new() -> Crew {
+  claim every place in result.places { place == :empty }
+
+  Crew { places: [:empty, :empty, :empty, :empty] }
+}
+
+// Each seat gets one jump, so a miss is final.
+pub fn Crew.try_boarding(edit self, seat: Seat, jump: Jump) {
+  require @places[seat] == :empty
+  claim @places[seat] == :taken(jump) or @places[seat] == :missed(jump)
+  claim every other in 0..seat_count { other == seat or @places[other] == old @places[other] }
+
+  // Someone who's left behind makes no difference to the sled.
+  claim if @places[seat] is :missed(_) {
+    @kilograms() == old @kilograms() and @balance() == old @balance()
+  } else {
+    @kilograms() == old @kilograms() + jump.athlete.kilograms
+  }
+
+  is_caught = jump.is_within_reach() and jump.is_slow_enough()
+  @places[seat] = if is_caught { :taken(jump) } else { :missed(jump) }
+}
+
+pub fn Crew.is_complete(self) -> Bool {
+  claim result == every place in @places { place is :taken(_) }
+
+  @places.all(place => place.is_taken())
+}
+
+// The weight of the sled with whoever is in it.
+pub fn Crew.kilograms(self) -> Int {
+  claim if (every place in @places { place is not :taken(_) }) { result == empty_sled_kilograms }
+
+  empty_sled_kilograms + @loads()[0] + @loads()[1] + @loads()[2] + @loads()[3]
+}
+
+pub fn Crew.balance(self) -> Balance { balance_of(@loads()) }
+
+fn Crew.loads(self) -> [Int; 4] {
+  [@places[0].kilograms(), @places[1].kilograms(), @places[2].kilograms(), @places[3].kilograms()]
+}
+
+// How many millimeters the center of weight is from the middle of the sled.
+pub data Balance { forward: Int, right: Int }
+
+// How many millimeters each seat is from the middle. Athletes stay on the side they got in from.
+pub const seat_forward = [900, 300, -300, -900]
+pub const seat_right = [-200, 200, -200, 200]
+
+// The balance that a boarding order gives if nobody misses.
+pub fn planned_balance(order: [Athlete; 4]) -> Balance {
+  balance_of([order[0].kilograms, order[1].kilograms, order[2].kilograms, order[3].kilograms])
+}
+
+fn balance_of(loads: [Int; 4]) -> Balance {
+  total = empty_sled_kilograms + loads[0] + loads[1] + loads[2] + loads[3]
+  Balance { forward: moment(loads, seat_forward) / total, right: moment(loads, seat_right) / total }
+}
+
+fn moment(loads: [Int; 4], arms: [Int; 4]) -> Int {
+  loads[0] * arms[0] + loads[1] * arms[1] + loads[2] * arms[2] + loads[3] * arms[3]
+}

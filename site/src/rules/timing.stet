@@ -1,0 +1,50 @@
+// The timekeeper: what the clock read at each gate, the splits, and whether the time stands.
+import ./crew { Crew }
+
+// Every time is a whole number of hundredths of a second.
+pub type Seconds = Decimal(2)
+
+// A gate ends each section, and the last gate is the finish.
+pub table Section | label: Str {
+  start           | "Start"
+  upper           | "Upper"
+  middle          | "Middle"
+  lower           | "Lower"
+}
+
+pub const gate_count = 4
+
+// The clock is rounded once at each gate, and splits are the differences between those readings.
+// Rounding each split by itself could leave their sum a hundredth or two out.
+pub type Timesheet { pub readonly splits: List<Seconds>, pub readonly total: Seconds }
+  claim @splits.sum(split => split.units) == @total.units
+  claim @splits.size <= gate_count
+  claim every split in @splits { split > 0.00 }
+
+pub fn Timesheet.new() -> Timesheet { Timesheet { splits: [], total: 0.00 } }
+
+pub fn Timesheet.is_finished(self) -> Bool { @splits.size == gate_count }
+
+pub fn Timesheet.pass_gate(edit self, clock: Seconds) {
+  require not @is_finished() and clock > @total
+  claim @total == clock
+  claim @splits.size == old @splits.size + 1 and @splits[..@splits.size - 1] == old @splits
+
+  @splits.push(clock - @total)
+  @total = clock
+}
+
+// What the clock read at a gate, if the sled got that far.
+pub fn Timesheet.clock_at(self, gate: Size) -> Seconds? {
+  if gate >= @splits.size { return none }
+  Seconds.units(@splits[..gate + 1].sum(split => split.units))
+}
+
+// The time that goes in the record book, if there is one.
+pub fn official_time(sheet: Timesheet, crew: Crew) -> Seconds? {
+  spec are_all_aboard = every place in crew.places { place is :taken(_) }
+  claim (result is not none) == (are_all_aboard and sheet.splits.size == 4)
+  claim if result is some(time) { time.units == sheet.splits.sum(split => split.units) }
+
+  if sheet.is_finished() and crew.is_complete() { sheet.total } else { none }
+}
