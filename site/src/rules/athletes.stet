@@ -13,10 +13,10 @@ pub type Speed = Int
 // - `catch_speed` is the fastest sled that they can climb into.
 pub table Athlete | label: Str | kilograms: Int | shove: F64 | pace: Speed | reach: Centimeters
     | catch_speed: Speed {
-  bruno  | "Bruno"  | 124 | 290.0 | 300 | 130 | 345
-  ingrid | "Ingrid" | 92  | 220.0 | 320 | 95  | 395
-  kofi   | "Kofi"   | 105 | 240.0 | 350 | 120 | 385
-  pip    | "Pip"    | 68  | 170.0 | 375 | 60  | 440
+  bruno  | "Bruno"  | 124 | 260.0 | 375 | 130 | 405
+  ingrid | "Ingrid" | 92  | 215.0 | 370 | 90  | 445
+  kofi   | "Kofi"   | 105 | 230.0 | 400 | 120 | 430
+  pip    | "Pip"    | 68  | 175.0 | 415 | 60  | 480
 }
 
 pub Athlete is Json

@@ -13,7 +13,7 @@ pub const run_out = 110.0
 const low_lip = 0.95
 pub const high_lip = 1.62
 
-const start_grade = 0.085
+const start_grade = 0.06
 
 // The ice at one distance down the track. `floor` is the bottom of the trough.
 pub data Station {
@@ -52,7 +52,7 @@ pub fn Course.new(track: Track) -> Course {
 
 // How much of a bend is felt at a distance, as it eases in and out. `margin` lengthens both ends.
 fn share_of(bend: Bend, distance: F64, margin: F64) -> F64 {
-  easing = 11.0
+  easing = 10.0
   entered = ease(distance + margin, bend.from - easing, bend.from + easing)
   left = ease(distance - 1.6 * margin, bend.to - easing, bend.to + easing)
   entered - left

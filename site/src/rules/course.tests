@@ -1,7 +1,7 @@
 test "a bend turns the track by its length over its radius" {
   course = Course(:meadow)
   expect course.at(50.0).heading == 0.0
-  expect course.at(140.0).heading.is_near(50.0 / 42.0, 0.001)
+  expect course.at(140.0).heading.is_near(50.0 / 34.0, 0.001)
   expect course.at(140.0).floor.x > 0.0
 }
 

@@ -4,9 +4,9 @@ import json { Json }
 // `length` is in meters from the start to the finish, and `grade` is the drop for each meter once
 // the start is over.
 pub table Track | label: Str       | length: F64 | grade: F64 {
-  meadow        | "Cowbell Meadow" | 380.0       | 0.105
-  gorge         | "Sunset Gorge"   | 480.0       | 0.12
-  glacier       | "Aurora Glacier" | 600.0       | 0.13
+  meadow        | "Cowbell Meadow" | 380.0       | 0.135
+  gorge         | "Sunset Gorge"   | 480.0       | 0.15
+  glacier       | "Aurora Glacier" | 600.0       | 0.16
 }
 
 pub Track is Json
@@ -17,21 +17,21 @@ pub data Bend { name: Text, from: F64, to: F64, radius: F64 }
 pub fn Track.bends(self) -> List<Bend> {
   match self {
     :meadow => [
-      Bend { name: "Buttercup", from: 72.0, to: 122.0, radius: 42.0 },
-      Bend { name: "Milk Churn", from: 160.0, to: 225.0, radius: -40.0 },
-      Bend { name: "Long Moo", from: 265.0, to: 350.0, radius: 52.0 },
+      Bend { name: "Buttercup", from: 72.0, to: 122.0, radius: 34.0 },
+      Bend { name: "Milk Churn", from: 160.0, to: 225.0, radius: -36.0 },
+      Bend { name: "Long Moo", from: 265.0, to: 350.0, radius: 44.0 },
     ]
     :gorge => [
       Bend { name: "Doorstep", from: 70.0, to: 112.0, radius: -32.0 },
       Bend { name: "Zig", from: 145.0, to: 195.0, radius: 40.0 },
-      Bend { name: "Zag", from: 215.0, to: 270.0, radius: -44.0 },
+      Bend { name: "Zag", from: 222.0, to: 270.0, radius: -44.0 },
       Bend { name: "Horseshoe", from: 315.0, to: 440.0, radius: 44.0 },
     ]
     :glacier => [
       Bend { name: "Icebox", from: 70.0, to: 125.0, radius: 30.0 },
       Bend { name: "Crevasse", from: 155.0, to: 215.0, radius: -38.0 },
       Bend { name: "Shiver", from: 250.0, to: 300.0, radius: 55.0 },
-      Bend { name: "Carousel", from: 335.0, to: 455.0, radius: -42.0 },
+      Bend { name: "Carousel", from: 335.0, to: 440.0, radius: -42.0 },
       Bend { name: "Last Rites", from: 490.0, to: 570.0, radius: 50.0 },
     ]
   }

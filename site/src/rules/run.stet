@@ -1,0 +1,141 @@
+// A whole run, worked out from a plan. Nothing in it is random, so a plan always gives the same
+// run, and the page only has to play it back.
+import ./course { Course }
+import ./crew { Crew }
+import ./plan { Plan, Seat, seat_count }
+import ./pushing
+import ./sled { Load, Sled }
+import ./space { blend }
+import ./timing { Seconds, Timesheet }
+import ./tracks { Track }
+
+// The run is worked out, and recorded, in steps of this many seconds.
+pub const tick = 0.02
+
+// The slowest run takes less than half of this.
+const most_ticks = 6000
+
+// `gaps` has how far each seat's athlete is behind their place at the sled.
+pub data Frame { sled: Sled = Sled {}, gaps: [F64; 4] = [0.0; 4] }
+
+// When something happened, and where the sled was.
+pub data Incident { seconds: F64, sled: Sled }
+
+pub type Run {
+  pub readonly track: Track,
+  pub readonly plan: Plan,
+  pub readonly frames: List<Frame>,
+  pub readonly crew: Crew,
+  pub readonly sheet: Timesheet,
+  pub readonly takeoffs: [Incident?; 4] = [none, none, none, none],
+  pub readonly scrapes: List<Incident> = [],
+  pub readonly crash: Incident? = none,
+}
+  claim @frames.size >= 1
+  // The athlete who jumps for a seat is the one whom the plan put there.
+  claim every seat in 0..seat_count {
+    if @crew.places[seat].jump() is some(jump) { jump.athlete == @plan.order[seat] }
+  }
+
+pub fn Run.new(course: Course, plan: Plan) -> Run {
+  var run = Run { track: course.track, plan, frames: [Frame {}], crew: Crew(), sheet: Timesheet() }
+  while run.is_racing() and run.frames.size < most_ticks { run.race(course) }
+  while run.latest().sled.speed > 0.0 and run.frames.size < most_ticks { run.slow_down() }
+  run
+}
+
+pub fn Run.time(self) -> Seconds? { timing.official_time(@sheet, @crew) }
+
+// How many seconds the recording lasts.
+pub fn Run.duration(self) -> F64 { F64(@frames.size - 1) * tick }
+
+fn Run.is_racing(self) -> Bool { @crash is none and not @sheet.is_finished() }
+fn Run.latest(self) -> Frame { @frames[@frames.size - 1] }
+
+fn Run.load(self) -> Load {
+  Load { kilograms: @crew.kilograms(), balance: @crew.balance() }
+}
+
+fn Run.is_running(self, seat: Seat) -> Bool { @crew.places[seat] == :empty }
+fn Run.incident(self, sled: Sled) -> Incident { Incident { seconds: @duration() + tick, sled } }
+
+fn Run.race(edit self, course: Course) {
+  before = @latest()
+  var sled = before.sled, gaps = before.gaps, push = 0.0
+  for seat, athlete in @plan.order {
+    if not @is_running(seat) { continue }
+    push += pushing.push_of(athlete, gaps[seat], sled.speed)
+    gaps[seat] += pushing.lag_of(athlete, sled.speed) * tick
+  }
+
+  sled.slide(course.at(sled.distance), @load(), push, tick)
+  sled.follow_groove(@plan.angle)
+  for seat in 0..seat_count {
+    is_at_mark = sled.distance - gaps[seat] >= F64(@plan.marks[seat])
+    if @is_running(seat) and is_at_mark { @jump(seat, gaps[seat], edit sled) }
+  }
+
+  match sled.meet_lip(course.at(sled.distance)) {
+    :clear => {}
+    :scraped => @note_scrape(sled)
+    :overturned => @crash = @incident(sled)
+  }
+
+  if @is_racing() { @watch_gate(before.sled.distance, sled.distance) }
+  @frames.push(Frame { sled, gaps })
+}
+
+fn Run.jump(edit self, seat: Seat, gap: F64, edit sled: Sled) {
+  require @is_running(seat)
+
+  athlete = @plan.order[seat]
+  @takeoffs[seat] = @incident(sled)
+  @crew.try_boarding(seat, pushing.measure_jump(athlete, gap, sled.speed))
+  if @crew.places[seat].is_taken() {
+    sled.rock(athlete.kilograms, @load(), is_from_left: crew.seat_right[seat] < 0)
+  }
+}
+
+// Touches that come close together are one long scrape.
+fn Run.note_scrape(edit self, sled: Sled) {
+  if @scrapes.last() is some(last) and @duration() - last.seconds < 0.5 { return }
+  @scrapes.push(@incident(sled))
+}
+
+// A gate is passed partway through a tick, and the clock is read at that instant.
+fn Run.watch_gate(edit self, from: F64, to: F64) {
+  gate = @track.gates()[@sheet.splits.size]
+  if to < gate { return }
+  seconds = @duration() + tick * (gate - from) / (to - from)
+  @sheet.pass_gate(Seconds.units((seconds * 100.0).round().to_int() else panic("no such time")))
+}
+
+fn Run.slow_down(edit self) {
+  var frame = @latest()
+  frame.sled.grind_to_halt(tick)
+  @frames.push(frame)
+}
+
+// How things stood at a time. Outside the recording, this is its first or last frame.
+pub fn Run.frame_at(self, seconds: F64) -> Frame {
+  position = (seconds / tick).clamp(0.0, F64(@frames.size - 1))
+  index = position.floor().to_int_clamped(0, @frames.size - 1)
+  next = @frames[min(index + 1, @frames.size - 1)]
+  (near, far, share) = (@frames[index].sled, next.sled, position - F64(index))
+  sled = Sled {
+    distance: blend(near.distance, far.distance, share),
+    speed: blend(near.speed, far.speed, share),
+    swing: blend(near.swing, far.swing, share),
+    swing_rate: blend(near.swing_rate, far.swing_rate, share),
+  }
+
+  Frame { sled, gaps: next.gaps }
+}
+
+// When the sled first got to a distance, if it ever did.
+pub fn Run.seconds_to(self, distance: F64) -> F64? {
+  index = @frames.partition_point(frame => frame.sled.distance < distance)
+  if index == 0 { return 0.0 }
+  (near, far) = (@frames[index - 1].sled.distance, (try @frames.get(index)).sled.distance)
+  (F64(index - 1) + (distance - near) / (far - near)) * tick
+}

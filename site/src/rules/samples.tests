@@ -1,0 +1,25 @@
+// Plans for the tests to share.
+import ./athletes { Athlete }
+import ./plan { Angle, Mark, Plan, Seat }
+
+pub const usual_order: [Athlete; 4] = [:bruno, :ingrid, :kofi, :pip]
+
+pub fn plan_of(angle: Angle, order: [Athlete; 4], marks: [Mark; 4]) -> Plan {
+  Plan.of(angle, order, marks) else panic("that isn't a plan")
+}
+
+pub fn with_marks(marks: [Mark; 4]) -> Plan { plan_of(0, usual_order, marks) }
+
+// Everyone gets aboard, and then the sled turns over in the glacier's fourth bend.
+pub fn crashing_plan() -> Plan { plan_of(8, [:pip, :kofi, :ingrid, :bruno], [20, 22, 24, 26]) }
+
+// Any plan at all, made as a player would make it.
+pub data Choices { angle: Angle, moves: [(Seat, Seat); 3], marks: [Mark; 4] }
+
+pub fn Choices.plan(self) -> Plan {
+  var plan = Plan()
+  plan.aim(@angle)
+  for (from, to) in @moves { plan.reseat(from, to) }
+  for seat, mark in @marks.sorted() { plan.set_mark(seat, mark) }
+  plan
+}
