@@ -1,0 +1,62 @@
+// The view from behind the sled. Far things are painted first, so that near ones cover them.
+import browser
+import ../rules/course { Course, lead_in, run_out }
+import ../rules/sled { Sled }
+import ./backdrop { paint_backdrop }
+import ./brush { Brush, fitted_pen, sight }
+import ./camera
+import ./ice
+import ./scenery { Prop }
+import ./weather { weather_of }
+
+// Slices of ice are longer and coarser from this many meters ahead.
+const detailed_range = 48
+
+type Piece = slice(from: Int, to: Int) | prop(index: Size)
+
+pub fn paint_scene(canvas: HTMLCanvasElement, course: Course, props: [Prop], sled: Sled) {
+  pen = fitted_pen(canvas) else return
+  lens = camera.chasing(course, sled, F64(canvas.client_width), F64(canvas.client_height))
+  brush = Brush { pen, camera: lens, weather: weather_of(course.track) }
+  paint_backdrop(brush)
+  for (_, piece) in pieces_in_view(brush, course, props, sled.distance) {
+    match piece {
+      :prop(index) => props[index].paint(brush, 0.0)
+      :slice(from, to) => {
+        facets = if to - from > 2 { 8 } else { 18 }
+        ice.paint_slice(brush, course.at(F64(from)), course.at(F64(to)), from.floor_div(2), facets)
+      }
+    }
+  }
+}
+
+// Each piece comes with its distance from the camera, and the farthest is first.
+fn pieces_in_view(
+  brush: Brush,
+  course: Course,
+  props: [Prop],
+  distance: F64,
+) -> List<(F64, Piece)> {
+  lens = brush.camera
+  var pieces = List<(F64, Piece)>()
+  for index, prop in props {
+    range = (prop.foot - lens.eye).length()
+    if range < sight and lens.might_see(prop.foot, 4.0) { pieces.push((range, :prop(index))) }
+  }
+
+  // Slices start at fixed places on the track, or they would crawl along with the sled.
+  start = (max(distance - 10.0, -lead_in) / 4.0).floor().to_int_clamped(-99, 9999) * 4
+  var from = start
+  while F64(from) < min(distance + sight, course.track.length + run_out) {
+    to = from + if from - start < detailed_range { 2 } else { 4 }
+    middle = course.at(F64(from + to) / 2.0).floor
+    if lens.might_see(middle, 6.0) {
+      pieces.push(((middle - lens.eye).length(), :slice(from, to)))
+    }
+
+    from = to
+  }
+
+  pieces.sort_with((a, b) => a.0 > b.0)
+  pieces
+}
