@@ -32,3 +32,6 @@ html, body { background: var(--night); font-variant-numeric: tabular-nums }
 
 .stage { position: relative; height: clamp(380px, 100dvh - 290px, 760px); overflow: hidden; border-radius: 14px }
 #scene { display: block; width: 100%; height: 100% }
+
+.stage-buttons { position: absolute; right: 14px; bottom: 14px; display: flex; gap: 8px }
+.glass { background: rgb(11 18 38 / 78%); border: 0; color: white }

@@ -1,4 +1,4 @@
-import test_tabs { css, open_tab, role }
+import test_tabs { css, open_tab, role, wait }
 
 with test_tabs
 
@@ -9,4 +9,16 @@ test "each track has its own sky, and the choice outlasts a reload" {
   tab.reload()
   expect tab.is_visible(role(:img, "The sled on Aurora Glacier"))
   expect tab.color_at(css("#scene"), 300.0, 4.0).b < 100
+}
+
+test "a run plays out in its own time, and can be skipped" {
+  tab = open_tab("/")
+  tab.set_frame_rate(4)
+  tab.click("Push off")
+  wait(23s)
+  expect tab.is_visible("Skip to the finish") and not tab.is_visible("Push off")
+  wait(2s)
+  tab.click("Push off")
+  tab.click("Skip to the finish")
+  expect tab.is_visible("Push off")
 }

@@ -1,10 +1,14 @@
 // The view from behind the sled. Far things are painted first, so that near ones cover them.
 import browser
 import ../rules/course { Course, lead_in, run_out }
-import ../rules/sled { Sled }
+import ../rules/run { Run }
+import ../rules/space { ease }
 import ./backdrop { paint_backdrop }
+import ./bobsled
 import ./brush { Brush, fitted_pen, sight }
 import ./camera
+import ./color { hex }
+import ./figures
 import ./ice
 import ./scenery { Prop }
 import ./weather { weather_of }
@@ -12,22 +16,46 @@ import ./weather { weather_of }
 // Slices of ice are longer and coarser from this many meters ahead.
 const detailed_range = 48
 
+const team_color = hex(0xe5383b)
+
 type Piece = slice(from: Int, to: Int) | prop(index: Size)
 
-pub fn paint_scene(canvas: HTMLCanvasElement, course: Course, props: [Prop], sled: Sled) {
+pub fn paint_scene(
+  canvas: HTMLCanvasElement,
+  course: Course,
+  props: [Prop],
+  run: Run,
+  seconds: F64,
+) {
   pen = fitted_pen(canvas) else return
+  sled = run.frame_at(seconds).sled
   lens = camera.chasing(course, sled, F64(canvas.client_width), F64(canvas.client_height))
   brush = Brush { pen, camera: lens, weather: weather_of(course.track) }
   paint_backdrop(brush)
-  for (_, piece) in pieces_in_view(brush, course, props, sled.distance) {
+  for (range, piece) in pieces_in_view(brush, course, props, sled.distance) {
+    pen.global_alpha = 1.0 - ease(range, 0.6 * sight, sight)
     match piece {
-      :prop(index) => props[index].paint(brush, 0.0)
+      :prop(index) => props[index].paint(brush, seconds)
       :slice(from, to) => {
         facets = if to - from > 2 { 8 } else { 18 }
         ice.paint_slice(brush, course.at(F64(from)), course.at(F64(to)), from.floor_div(2), facets)
       }
     }
   }
+
+  pen.global_alpha = 1.0
+  paint_team(brush, course, run, seconds)
+}
+
+fn paint_team(brush: Brush, course: Course, run: Run, seconds: F64) {
+  chassis = bobsled.chassis_of(course, run, seconds)
+  bobsled.paint_shadow(brush, course, run, seconds)
+  bobsled.paint_hull(brush, chassis, team_color)
+  for seat, athlete in run.plan.order {
+    figures.pose_of(course, run, seat, chassis, seconds).paint(brush, athlete)
+  }
+
+  bobsled.paint_spray(brush, course, run, seconds)
 }
 
 // Each piece comes with its distance from the camera, and the farthest is first.

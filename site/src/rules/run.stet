@@ -49,6 +49,9 @@ pub fn Run.time(self) -> Seconds? { timing.official_time(@sheet, @crew) }
 // How many seconds the recording lasts.
 pub fn Run.duration(self) -> F64 { F64(@frames.size - 1) * tick }
 
+// When the sled finished or crashed. The rest of the recording shows it coming to a stop.
+pub fn Run.end_of_race(self) -> F64 { @crash?.seconds else F64(@sheet.total.units) / 100.0 }
+
 fn Run.is_racing(self) -> Bool { @crash is none and not @sheet.is_finished() }
 fn Run.latest(self) -> Frame { @frames[@frames.size - 1] }
 

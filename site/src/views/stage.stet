@@ -3,18 +3,17 @@ import browser
 import ../game
 import ../paint/scene { paint_scene }
 import ../paint/scenery { props_of }
-import ../rules/sled { Sled }
 
 pub view Stage() {
   var resizes = 0
   live props = props_of(game.course)
 
   task paint {
-    restart on game.track, @resizes
+    restart on game.run.track, game.run.plan, game.clock, @resizes
 
     await next_draw()
     canvas = document.element("canvas#scene")
-    paint_scene(canvas, game.course, @props, Sled {})
+    paint_scene(canvas, game.course, @props, game.run, game.clock)
   }
 
   <section class="stage" aria-label="The track">
@@ -24,5 +23,12 @@ pub view Stage() {
       aria-label="The sled on {game.track.label}"
       on.mount={ResizeObserver(_ => @resizes += 1).observe(element)}
     ></canvas>
+    <div class="stage-buttons">
+      if game.phase == :racing {
+        <button class="glass" on.click={game.skip_to_finish()}>"Skip to the finish"</button>
+      } else {
+        <button class="primary go" on.click={game.push_off()}>"Push off"</button>
+      }
+    </div>
   </section>
 }
