@@ -35,3 +35,14 @@ html, body { background: var(--night); font-variant-numeric: tabular-nums }
 
 .stage-buttons { position: absolute; right: 14px; bottom: 14px; display: flex; gap: 8px }
 .glass { background: rgb(11 18 38 / 78%); border: 0; color: white }
+
+.venue { display: grid; grid-template-columns: minmax(0, 1fr) 360px; gap: 12px 16px; align-items: start; padding: 0 }
+
+.suit-bruno { --suit: #ff8a3d }
+.suit-ingrid { --suit: #ffd23f }
+.suit-kofi { --suit: #2fd699 }
+.suit-pip { --suit: #d98cff }
+
+h2 { font-size: 0.78rem; font-weight: 700; letter-spacing: 0.06em; text-transform: uppercase }
+small { color: var(--faint); font-size: 0.78rem }
+.figure { font-weight: 700; white-space: nowrap }

@@ -1,6 +1,7 @@
 import widgets/tabs
 import ./game
 import ./rules/tracks { Track }
+import ./views/planner { Planner }
 import ./views/stage { Stage }
 
 view Page() {
@@ -23,6 +24,7 @@ view Page() {
     <main>
       <tabs.Panel id="tracks" class="venue">
         <Stage/>
+        <Planner/>
       </tabs.Panel>
     </main>
   </div>

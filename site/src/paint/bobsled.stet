@@ -28,10 +28,10 @@ pub fn chassis_of(course: Course, run: Run, seconds: F64) -> Chassis {
 
 // The hull is a row of hoops from the nose to the tail. Each is (ahead, half its width, height).
 const hoops = [
-  (2.05, 0.05, 0.36),
-  (1.85, 0.27, 0.52),
-  (1.4, 0.44, 0.72),
-  (0.95, 0.5, 0.8),
+  (2.3, 0.06, 0.5),
+  (2.0, 0.3, 0.6),
+  (1.5, 0.45, 0.7),
+  (0.95, 0.5, 0.74),
   (0.6, 0.5, 0.62),
   (-1.45, 0.46, 0.55),
 ]
@@ -73,10 +73,10 @@ pub fn paint_hull(brush: Brush, chassis: Chassis, paint: Color) {
 
 pub fn paint_shadow(brush: Brush, course: Course, run: Run, seconds: F64) {
   sled = run.frame_at(seconds).sled
-  outline = [(-0.22, -1.8), (-0.26, 1.0), (0.0, 2.2), (0.26, 1.0), (0.22, -1.8), (0.0, -1.9)]
+  outline = [(-0.22, -1.8), (-0.26, 1.0), (0.0, 2.4), (0.26, 1.0), (0.22, -1.8), (0.0, -1.9)]
   corners =
     outline.map(((across, along)) => course.at(sled.distance + along).surface(sled.swing + across))
-  brush.shape(corners, ink, opacity: 0.22)
+  brush.shape(corners, ink, opacity: 0.16)
 }
 
 // Each chip of ice is worked out from where the sled was when it flew, so a replay needs no state.

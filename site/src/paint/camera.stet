@@ -29,11 +29,11 @@ pub fn Camera.new(eye: Vector, target: Vector, zoom: F64, width: F64, height: F6
 // The camera starts high, to show the marks. It drops and widens as the sled gains speed.
 pub fn chasing(course: Course, sled: Sled, width: F64, height: F64) -> Camera {
   rush = ease(sled.speed, 8.0, 28.0)
-  behind = course.at(sled.distance - blend(8.2, 6.4, rush))
+  behind = course.at(sled.distance - blend(8.8, 6.4, rush))
   in_front = course.at(sled.distance + 9.0)
   drift = trough_radius * sled.swing.sin() * 0.45
-  eye = behind.floor + up * blend(3.9, 3.3, rush) + behind.right() * drift
-  target = in_front.floor + up * 1.35 + in_front.right() * drift
+  eye = behind.floor + up * blend(4.7, 3.3, rush) + behind.right() * drift
+  target = in_front.floor + up * blend(0.9, 1.35, rush) + in_front.right() * drift
   Camera(eye, target, min(height, width) * blend(1.12, 0.9, rush), width, height)
 }
 

@@ -38,7 +38,7 @@ Pose is vector
 pub fn pose_of(course: Course, run: Run, seat: Seat, chassis: Chassis, seconds: F64) -> Pose {
   frame = run.frame_at(seconds)
   station = course.at(frame.sled.distance + place_along(seat) - 0.55 - frame.gaps[seat])
-  origin = station.surface(frame.sled.swing + side_of(seat) * 0.95 / trough_radius)
+  origin = station.surface(frame.sled.swing + lane_of(seat))
   footing = Chassis { origin, right: station.right(), above: up, ahead: station.ahead() }
   stride = 2.3 * (frame.sled.distance - frame.gaps[seat]) + 1.9 * F64(seat)
   on_foot = running(footing, stride, side_of(seat))
@@ -56,6 +56,12 @@ pub fn pose_of(course: Course, run: Run, seat: Seat, chassis: Chassis, seconds: 
 
 fn side_of(seat: Seat) -> F64 { F64(seat_right[seat]).sign() }
 fn place_along(seat: Seat) -> F64 { F64(seat_forward[seat]) / 1000.0 - 0.25 }
+
+// The front pair run wider, so that the pair behind don't hide them. This is an angle, as a swing
+// is.
+fn lane_of(seat: Seat) -> F64 {
+  side_of(seat) * (if seat < 2 { 1.2 } else { 0.85 }) / trough_radius
+}
 
 fn running(footing: Chassis, stride: F64, side: F64) -> Pose {
   bounce = 0.05 * (2.0 * stride).sin()
@@ -100,7 +106,7 @@ fn sprawled(course: Course, seat: Seat, takeoff: Incident, gap: F64, seconds: F6
   fading = (-0.55 * seconds).exp()
   slide = 0.9 * takeoff.sled.speed * (1.0 - fading) / 0.55
   station = course.at(takeoff.sled.distance + place_along(seat) - 0.55 - gap + slide)
-  swing = (takeoff.sled.swing + side_of(seat) * 0.95 / trough_radius) * fading
+  swing = (takeoff.sled.swing + lane_of(seat)) * fading
   above = station.normal(swing)
   right = above.cross(station.ahead())
   ice = Chassis { origin: station.surface(swing), right, above, ahead: station.ahead() }

@@ -10,6 +10,7 @@ import ./camera
 import ./color { hex }
 import ./figures
 import ./ice
+import ./markings { Stretch }
 import ./scenery { Prop }
 import ./weather { weather_of }
 
@@ -39,6 +40,9 @@ pub fn paint_scene(
       :slice(from, to) => {
         facets = if to - from > 2 { 8 } else { 18 }
         ice.paint_slice(brush, course.at(F64(from)), course.at(F64(to)), from.floor_div(2), facets)
+        stretch = Stretch { from: F64(from), to: F64(to) }
+        markings.paint_gate_lines(brush, course, stretch)
+        markings.paint_plan(brush, course, stretch, run.plan)
       }
     }
   }

@@ -1,0 +1,26 @@
+.planner {
+  display: grid;
+  grid-area: 1 / 2 / 3 / 3;
+  gap: 14px;
+  padding: 14px;
+  border-radius: 14px;
+  background: var(--panel);
+}
+
+section { display: grid; gap: 6px }
+header { display: flex; gap: 8px; align-items: baseline; justify-content: space-between }
+input[type="range"] { width: 100%; margin: 0; --primary: var(--suit, #7fb2ff); --ring: var(--primary) }
+
+.crew { display: grid; gap: 6px }
+.crew :global(li) { padding: 8px 12px 8px 2px; border: 0; border-radius: 10px; background: var(--raised) }
+
+.pusher { display: grid; flex: 1; gap: 3px; min-width: 0 }
+.pusher h3 { color: var(--suit); font-size: 1rem; font-style: italic; font-weight: 800 }
+.pusher header small { flex: 1 }
+
+.seating { grid-template-columns: 104px 1fr; gap: 12px; align-items: center }
+.seating p { margin: 0; font-weight: 700 }
+.seating small { display: block; line-height: 1.3 }
+.hull { fill: #e5383b }
+circle { fill: var(--suit); stroke: var(--night); stroke-width: 1.5 }
+.center { fill: white }

@@ -1,0 +1,100 @@
+// The controls for the plan: the opening angle, the boarding order and the marks.
+import extra/sortable { Sortable }
+import ../game
+import ../rules/athletes { Athlete }
+import ../rules/crew { planned_balance }
+import ../rules/plan { Seat, earliest_mark, latest_mark, widest_angle }
+import ../words
+
+pub view Planner() {
+  <aside class="planner" aria-label="Your plan">
+    <Aim/>
+    <section>
+      <header>
+        <h2>"Boarding order"</h2>
+        <small>"Drag to reorder. First in sits in front."</small>
+      </header>
+      <Sortable
+        class="crew"
+        items={game.plan.order}
+        id={athlete => Int(athlete)}
+        name={athlete => athlete.label}
+        label="Boarding order"
+        by_handle_only={true}
+        on.move={game.reseat(value.from.index, value.to.index)}
+      >
+        view row(athlete) { <Pusher athlete={athlete}/> }
+      </Sortable>
+    </section>
+    <Seating/>
+  </aside>
+}
+
+view Aim() {
+  <section>
+    <header>
+      <h2>"Opening angle"</h2>
+      <span class="figure" id="angle">{words.angle(game.plan.angle)}</span>
+    </header>
+    <input
+      type="range"
+      aria-label="Opening angle"
+      aria-valuetext={words.angle(game.plan.angle)}
+      min={-widest_angle}
+      max={widest_angle}
+      value={Int(game.plan.angle)}
+      on.input={game.aim(value)}
+    />
+  </section>
+}
+
+view Pusher(athlete: Athlete) {
+  live seat: Seat = game.plan.order.find(athlete) else panic("a plan seats everyone")
+  live mark: Int = game.plan.marks[@seat]
+
+  <div class="pusher suit-{athlete.name}">
+    <header>
+      <h3>{athlete.label}</h3>
+      <small>"{athlete.kilograms} kg, runs {words.speed(athlete.pace)} km/h"</small>
+      <span class="figure">"{@mark} m"</span>
+    </header>
+    <input
+      type="range"
+      aria-label="How far {athlete.label} runs"
+      aria-valuetext="{@mark} meters"
+      min={earliest_mark}
+      max={latest_mark}
+      value={@mark}
+      on.input={game.set_mark(@seat, value)}
+    />
+    <small>
+      "Reach {words.meters(athlete.reach)} m, catches up to {words.speed(athlete.catch_speed)} km/h"
+    </small>
+  </div>
+}
+
+// The sled from above, with its nose to the right. The center of weight is drawn much further from
+// the middle than it is, or it would hardly move.
+view Seating() {
+  live balance = planned_balance(game.plan.order)
+
+  <section class="seating">
+    <svg viewBox="-66 -24 140 48" role="img" aria-label="The seating, seen from above">
+      <path class="hull" d="M-62-20H30C55-20 70-8 72 0 70 8 55 20 30 20H-62Q-66 0-62-20Z"/>
+      for seat, athlete in game.plan.order key athlete {
+        <circle
+          class="suit-{athlete.name}"
+          cx={crew.seat_forward[seat] / 20}
+          cy={crew.seat_right[seat] / 40}
+          r={athlete.kilograms / 10}
+        />
+      }
+      <circle class="center" cx={@balance.forward / 3} cy={@balance.right / 3} r="4"/>
+    </svg>
+    <div>
+      <h2>"Balance"</h2>
+      <p id="balance">{words.balance(@balance)}</p>
+      <small>{words.handling(@balance)}</small>
+    </div>
+  </section>
+}

@@ -1,0 +1,45 @@
+import test_tabs { BrowserTab, css, open_tab }
+
+with test_tabs
+
+fn marks(tab: BrowserTab) -> List<Text> { tab.texts(css(".pusher .figure")) }
+fn order(tab: BrowserTab) -> List<Text> { tab.texts(css(".pusher h3")) }
+
+test "a later mark shunts the ones behind it" {
+  tab = open_tab("/")
+  tab.type("How far Ingrid runs", "23")
+  expect marks(tab) == ["14 m", "23 m", "25 m", "27 m"]
+  expect tab.value("How far Pip runs") == "27"
+}
+
+test "a slider that's dragged too far comes back to the mark that it has" {
+  tab = open_tab("/")
+  tab.type("How far Bruno runs", "55")
+  tab.type("How far Bruno runs", "56")
+  expect marks(tab) == ["50 m", "52 m", "54 m", "56 m"]
+  expect tab.value("How far Bruno runs") == "50"
+}
+
+test "reordering changes the balance, and leaves the marks with the seats" {
+  tab = open_tab("/")
+  expect tab.texts(css("#balance")) == ["77 mm forward, 23 mm left"]
+  tab.press_in("Move Bruno", "space")
+  for _ in 0..3 { tab.press("down") }
+  tab.press("space")
+  expect order(tab) == ["Ingrid", "Kofi", "Pip", "Bruno"]
+  expect marks(tab) == ["14 m", "18 m", "22 m", "26 m"]
+  expect tab.value("How far Bruno runs") == "26"
+
+  // Forward is (900 × (92 - 124) + 300 × (105 - 68)) / 599, and right is 200 × (229 - 160) / 599.
+  expect tab.texts(css("#balance")) == ["29 mm back, 23 mm right"]
+}
+
+test "each track keeps its own plan, through a reload" {
+  tab = open_tab("/")
+  tab.type("Opening angle", "-15")
+  tab.click("Sunset Gorge")
+  expect tab.texts(css("#angle")) == ["Straight"]
+  tab.reload()
+  tab.click("Cowbell Meadow")
+  expect tab.texts(css("#angle")) == ["1.5° left"]
+}
