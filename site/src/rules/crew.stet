@@ -1,4 +1,5 @@
 // Who gets aboard, and what that does to the sled's weight and balance.
+import json { Json }
 import ./athletes { Athlete, Centimeters, Speed }
 import ./plan { Seat, seat_count }
 
@@ -6,11 +7,13 @@ pub const empty_sled_kilograms = 210
 
 // How things stood when an athlete left the ice.
 pub data Jump { athlete: Athlete, gap: Centimeters, speed: Speed }
+pub Jump is Json
 
 pub fn Jump.is_within_reach(self) -> Bool { @gap <= @athlete.reach }
 pub fn Jump.is_slow_enough(self) -> Bool { @speed <= @athlete.catch_speed }
 
 pub type Place = empty | taken(Jump) | missed(Jump)
+pub Place is Json
 
 pub fn Place.is_taken(self) -> Bool { self is :taken(_) }
 
@@ -36,6 +39,8 @@ spec fn is_fair(place: Place) -> Bool {
 
 pub type Crew { pub readonly places: [Place; 4] }
   claim every place in @places { is_fair(place) }
+
+pub Crew is Json
 
 pub fn Crew.new() -> Crew {
   claim every place in result.places { place == :empty }

@@ -1,4 +1,5 @@
 // The timekeeper: what the clock read at each gate, the splits, and whether the time stands.
+import json { Json }
 import ./crew { Crew }
 
 // Every time is a whole number of hundredths of a second.
@@ -20,6 +21,8 @@ pub type Timesheet { pub readonly splits: List<Seconds>, pub readonly total: Sec
   claim @splits.sum(split => split.units) == @total.units
   claim @splits.size <= gate_count
   claim every split in @splits { split > 0.00 }
+
+pub Timesheet is Json
 
 pub fn Timesheet.new() -> Timesheet { Timesheet { splits: [], total: 0.00 } }
 

@@ -1,0 +1,81 @@
+// The runs that have been made on one track.
+import json { Json }
+import ./crew { Crew }
+import ./plan { Plan }
+import ./run { Run }
+import ./timing { Seconds, Timesheet }
+
+pub const capacity = 40
+
+// A run's line isn't kept, since its plan gives that again.
+pub data Entry { number: Int, plan: Plan, crew: Crew, sheet: Timesheet }
+pub Entry is Json
+
+pub fn Entry.time(self) -> Seconds? { timing.official_time(@sheet, @crew) }
+
+// The oldest entry is first.
+pub type Logbook { pub readonly entries: List<Entry>, pub readonly runs_made: Size }
+  claim @entries.size <= capacity
+  claim every entry in @entries { entry.number <= @runs_made }
+  claim every later in 0..@entries.size {
+    every earlier in 0..later { @entries[earlier].number < @entries[later].number }
+  }
+
+pub Logbook is Json
+
+pub fn Logbook.new() -> Logbook { Logbook { entries: [], runs_made: 0 } }
+
+// Adds a run, and returns its number. A full book drops its oldest run, unless that's the best.
+pub fn Logbook.record(edit self, run: Run) -> Int {
+  claim result == old @runs_made + 1
+  claim @entries.last()
+    == Entry { number: result, plan: run.plan, crew: run.crew, sheet: run.sheet }
+  claim if old @entries.size < capacity { @entries[..@entries.size - 1] == old @entries }
+
+  // The best time is never lost.
+  claim every before in old @entries {
+    if before.time() is some(time) {
+      any kept in @entries { is_as_fast(kept, time) }
+    }
+  }
+
+  if @entries.size == capacity {
+    _ = @entries.remove(if best_index(@entries) == 0 { 1 } else { 0 })
+  }
+
+  @runs_made += 1
+  @entries.push(Entry { number: @runs_made, plan: run.plan, crew: run.crew, sheet: run.sheet })
+  @runs_made
+}
+
+spec fn is_as_fast(entry: Entry, time: Seconds) -> Bool {
+  entry.time() is some(own) and own <= time
+}
+
+// The fastest entry whose time stands. A tie goes to the one that came first.
+pub fn best_of(entries: [Entry]) -> Entry? {
+  claim (result is none) == every entry in entries { entry.time() is none }
+  claim if result is some(best) {
+    entries.has(best) and every entry in entries {
+      if entry.time() is some(time) { is_as_fast(best, time) }
+    }
+  }
+
+  entries[try best_index(entries)]
+}
+
+fn best_index(entries: [Entry]) -> Size? {
+  var best: Size? = none
+  for index, entry in entries {
+    invariant if best is some(at) { at < index and entries[at].time() is not none }
+    invariant every seen in entries[..index] {
+      if seen.time() is some(time) { best is some(at) and is_as_fast(entries[at], time) }
+    }
+
+    time = entry.time() else continue
+    if best is some(at) and entries[at].time() is some(record) and record <= time { continue }
+    best = index
+  }
+
+  best
+}

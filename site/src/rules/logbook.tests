@@ -1,0 +1,32 @@
+import json
+import ./course { Course }
+import ./samples { with_marks }
+
+fn run_of(marks: [plan.Mark; 4]) -> Run { Run(Course(:meadow), with_marks(marks)) }
+
+test "a faster run that's an athlete short isn't the best, and a tie goes to the earlier run" {
+  var book = Logbook()
+  (whole, short) = (run_of([14, 18, 22, 26]), run_of([22, 26, 30, 56]))
+  for run in [whole, short, whole] { _ = book.record(run) }
+  expect book.entries[1].sheet.total < book.entries[0].sheet.total
+  expect best_of(book.entries)?.number == 1
+}
+
+test "a full book keeps its best run and its newest ones" {
+  var book = Logbook()
+  (slow, fast) = (run_of([14, 18, 22, 26]), run_of([20, 24, 28, 32]))
+  for number in 1..=50 {
+    _ = book.record(if number == 2 { copy fast } else { copy slow })
+  }
+
+  expect book.entries.map(entry => entry.number) == [2] + List.filled_by(39, index => index + 12)
+}
+
+test "a saved book isn't read if its splits don't add up, or someone boarded who couldn't have" {
+  var book = Logbook()
+  _ = book.record(run_of([14, 18, 22, 26]))
+  saved = json.encode(book)
+  expect json.try_decode<Logbook>(saved) == book
+  expect json.try_decode<Logbook>(saved.replace("24.01", "22.01")) is none
+  expect json.try_decode<Logbook>(saved.replace(`"gap":0`, `"gap":200`)) is none
+}
