@@ -46,3 +46,5 @@ html, body { background: var(--night); font-variant-numeric: tabular-nums }
 h2 { font-size: 0.78rem; font-weight: 700; letter-spacing: 0.06em; text-transform: uppercase }
 small { color: var(--faint); font-size: 0.78rem }
 .figure { font-weight: 700; white-space: nowrap }
+.ahead { color: var(--ahead) }
+.behind { color: var(--behind) }

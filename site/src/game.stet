@@ -1,27 +1,39 @@
 // What the page knows, and every way in which it changes.
 import storage
 import ./rules/course { Course }
+import ./rules/logbook { Entry, Logbook, best_of }
 import ./rules/plan { Plan, Seat }
 import ./rules/run { Run }
+import ./rules/timing { Seconds }
 import ./rules/tracks { Track }
 
 pub type Phase = planning | racing | over
 
-live chosen_track = storage.slot("track", Track.meadow)
-live plans = storage.slot("plans", Map<Track, Plan>())
+// A run that's being played back. `number` is its entry in the logbook.
+data Playback { run: Run, number: Int, is_replay: Bool }
 
-// The run that's being played back, and how many seconds of it have gone by.
-var playing: Run? = none
+// The earlier run that the one on show is compared with.
+pub data Rival { name: Text, number: Int, run: Run }
+
+live last_track = storage.slot("track", Track.meadow)
+live plans = storage.slot("plans", Map<Track, Plan>())
+live books = storage.slot("logbooks", Map<Track, Logbook>())
+
+// This doesn't follow the slot, so that another tab can't change the track in the middle of a run.
+pub var track = @last_track.value
+var playback: Playback? = none
+
+// How many seconds of the playback have gone by.
 pub var clock = 0.0
 
-pub live track = @chosen_track.value
 pub live course = Course(@track)
 pub live plan = @plans.value.get(@track) else Plan()
 
 // Until the team pushes off, the picture shows the first frame of the run that they've planned.
-pub live run = @playing else Run(@course, @plan)
+pub live run = @playback?.run else Run(@course, @plan)
+pub live run_number = @playback?.number
 
-pub live phase: Phase = if @playing is none {
+pub live phase: Phase = if @playback is none {
   :planning
 } else if @clock < @run.end_of_race() {
   :racing
@@ -29,8 +41,35 @@ pub live phase: Phase = if @playing is none {
   :over
 }
 
+// A run is recorded as it sets off, so that nothing can interrupt that. It's kept out of sight
+// until it's over.
+live unfinished: Int? = if @phase == :racing and @playback?.is_replay == false {
+  @run_number
+} else {
+  none
+}
+
+pub live entries = entries_on(@track)
+pub live best = best_of(@entries)
+
+pub fn entries_on(venue: Track) -> List<Entry> {
+  book = @books.value.get(venue) else return []
+  book.entries.filter(entry => venue != @track or entry.number != @unfinished)
+}
+
+pub fn best_time_on(venue: Track) -> Seconds? { best_of(entries_on(venue))?.time() }
+
+live others = @entries.filter(entry => entry.number != @run_number)
+live rival_entry = best_of(@others) else @others.last()
+
+pub live rival = @rival_entry.map(entry => Rival {
+  name: "run {entry.number}",
+  number: entry.number,
+  run: Run(@course, entry.plan),
+})
+
 task play {
-  run while @playing is not none and @clock < @run.duration()
+  run while @playback is not none and @clock < @run.duration()
 
   var last_frame = await Window.next_frame()
   loop {
@@ -43,8 +82,10 @@ task play {
 }
 
 pub fn choose_track(choice: Track) {
+  if choice == @track { return }
   return_to_start()
-  @chosen_track.set(choice)
+  @track = choice
+  @last_track.set(choice)
 }
 
 pub fn aim(angle: Int) {
@@ -74,7 +115,9 @@ pub fn adopt(take next: Plan) {
 
 pub fn push_off() {
   if @phase == :racing { return }
-  @playing = Run(@course, @plan)
+  fresh = Run(@course, @plan)
+  number = @books.change(saved => saved.get_or_insert(fresh.track, Logbook()).record(fresh))
+  @playback = Playback { run: fresh, number, is_replay: false }
   @clock = 0.0
 }
 
@@ -83,6 +126,6 @@ pub fn skip_to_finish() {
 }
 
 pub fn return_to_start() {
-  @playing = none
+  @playback = none
   @clock = 0.0
 }

@@ -2,12 +2,17 @@
 import ./rules/athletes { Centimeters, Speed }
 import ./rules/crew { Balance }
 import ./rules/plan { Angle }
+import ./rules/timing { Seconds }
 
 fn tenths(count: Int) -> Text { "{count / 10}.{count % 10}" }
 
 pub fn speed(amount: Speed) -> Text { tenths(amount) }
 
 pub fn meters(length: Centimeters) -> Text { "{length / 100}.{(length % 100).zero_pad(2)}" }
+
+pub fn margin(difference: Seconds) -> Text {
+  "{if difference < 0.00 { "−" } else { "+" }}{difference.abs()}"
+}
 
 pub fn angle(amount: Angle) -> Text {
   if amount == 0 { return "Straight" }
@@ -27,4 +32,5 @@ pub fn handling(center: Balance) -> Str {
 }
 
 expect speed(405) == "40.5" and meters(7) == "0.07" and meters(130) == "1.30"
+expect margin(-0.05) == "−0.05" and margin(1.20) == "+1.20"
 expect angle(-5) == "0.5° left" and angle(50) == "5.0° right"

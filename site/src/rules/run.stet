@@ -52,6 +52,9 @@ pub fn Run.duration(self) -> F64 { F64(@frames.size - 1) * tick }
 // When the sled finished or crashed. The rest of the recording shows it coming to a stop.
 pub fn Run.end_of_race(self) -> F64 { @crash?.seconds else F64(@sheet.total.units) / 100.0 }
 
+// What the race's clock shows at a time in the recording. It stops when the race ends.
+pub fn Run.clock_at(self, seconds: F64) -> Seconds { reading(min(seconds, @end_of_race())) }
+
 fn Run.is_racing(self) -> Bool { @crash is none and not @sheet.is_finished() }
 fn Run.latest(self) -> Frame { @frames[@frames.size - 1] }
 
@@ -110,7 +113,11 @@ fn Run.watch_gate(edit self, from: F64, to: F64) {
   gate = @track.gates()[@sheet.splits.size]
   if to < gate { return }
   seconds = @duration() + tick * (gate - from) / (to - from)
-  @sheet.pass_gate(Seconds.units((seconds * 100.0).round().to_int() else panic("no such time")))
+  @sheet.pass_gate(reading(seconds))
+}
+
+fn reading(seconds: F64) -> Seconds {
+  Seconds.units((seconds * 100.0).round().to_int() else panic("that isn't a time"))
 }
 
 fn Run.slow_down(edit self) {

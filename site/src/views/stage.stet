@@ -3,6 +3,7 @@ import browser
 import ../game
 import ../paint/scene { paint_scene }
 import ../paint/scenery { props_of }
+import ./scoreboard { Scoreboard, Speedometer }
 
 pub view Stage() {
   var resizes = 0
@@ -23,6 +24,10 @@ pub view Stage() {
       aria-label="The sled on {game.track.label}"
       on.mount={ResizeObserver(_ => @resizes += 1).observe(element)}
     ></canvas>
+    if game.phase != :planning {
+      <Scoreboard/>
+      <Speedometer/>
+    }
     <div class="stage-buttons">
       if game.phase == :racing {
         <button class="glass" on.click={game.skip_to_finish()}>"Skip to the finish"</button>

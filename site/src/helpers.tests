@@ -1,0 +1,28 @@
+// Steps for the page tests to share.
+import json
+import test_tabs { BrowserTab, open_tab }
+import ./rules/plan { Plan }
+import ./rules/tracks { Track }
+
+// Few frames are drawn, so that waiting through a run is quick.
+pub fn open_page(address: Str = "/") -> BrowserTab {
+  tab = open_tab(address)
+  tab.resize(1280, 800)
+  tab.set_frame_rate(4)
+  tab
+}
+
+// Gives the page a plan, as if it had been made in another tab.
+pub fn load_plan(tab: BrowserTab, plan: Plan, track: Track = :meadow) {
+  tab.store(:local, "plans", json.encode(Map.of([track], key => (key, plan))))
+}
+
+pub fn finish_run(tab: BrowserTab) {
+  tab.click("Push off")
+  tab.click("Skip to the finish")
+}
+
+pub fn race(tab: BrowserTab, plan: Plan, track: Track = :meadow) {
+  load_plan(tab, plan, track: track)
+  finish_run(tab)
+}

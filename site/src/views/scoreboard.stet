@@ -1,0 +1,61 @@
+// The clock, the splits and the speed, which are laid over the picture during a run.
+import ../game
+import ../rules/pushing { gun_speed }
+import ../rules/run { Run }
+import ../rules/timing { Seconds, Section }
+import ../words
+
+pub view Scoreboard() {
+  live shown: Seconds = game.run.clock_at(game.clock)
+  live is_void = game.phase == :over and game.run.time() is none
+
+  <div class="scoreboard glass">
+    <small>"Run {game.run_number else 0}"</small>
+    <p class="clock" class.void={@is_void} role="timer">"{@shown}"</p>
+    <ol aria-label="Splits">
+      for gate, section in Section.all key section {
+        is_passed = game.run.sheet.clock_at(gate) is some(reading) and reading <= @shown
+        <li>
+          <span>{section.label}</span>
+          if is_passed { <Split gate={gate}/> } else { <span class="split">"–"</span> }
+        </li>
+      }
+    </ol>
+    if game.rival is some(rival) { <small class="against">"against {rival.name}"</small> }
+  </div>
+}
+
+view Split(gate: Size) {
+  split = game.run.sheet.splits.get(gate) else return
+
+  <span class="split">"{split}"</span>
+  if game.rival is some(rival) and rival.run.sheet.splits.get(gate) is some(theirs) {
+    <span class="margin" class.ahead={split < theirs} class.behind={split > theirs}>
+      {words.margin(split - theirs)}
+    </span>
+  }
+}
+
+pub view Speedometer() {
+  live speed = gun_speed(game.run.frame_at(game.clock).sled.speed)
+
+  <div class="speedometer glass">
+    <p><span class="clock" id="speed">{words.speed(@speed)}</span> <small>" km/h"</small></p>
+    <ul aria-label="The crew">
+      for seat, athlete in game.run.plan.order key athlete {
+        state = state_of(game.run, seat, game.clock)
+        <li class="suit-{athlete.name} {state.name}" aria-label="{athlete.label}: {state.name}">
+          {athlete.label[..1]}
+        </li>
+      }
+    </ul>
+  </div>
+}
+
+type State = pushing | aboard | missed
+
+fn state_of(run: Run, seat: Int, seconds: F64) -> State {
+  takeoff = run.takeoffs[seat] else return :pushing
+  if seconds < takeoff.seconds { return :pushing }
+  if run.crew.places[seat].is_taken() { :aboard } else { :missed }
+}
