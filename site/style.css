@@ -30,11 +30,8 @@ html, body { background: var(--night); font-variant-numeric: tabular-nums }
 .masthead h1 { font-size: 1.5rem; font-style: italic; font-weight: 800; text-transform: uppercase }
 .masthead p { margin: 0; color: var(--faint) }
 
-.stage { position: relative; height: clamp(380px, 100dvh - 290px, 760px); overflow: hidden; border-radius: 14px }
-#scene { display: block; width: 100%; height: 100% }
 
-.stage-buttons { position: absolute; right: 14px; bottom: 14px; display: flex; gap: 8px }
-.glass { background: rgb(11 18 38 / 78%); border: 0; color: white }
+.glass { background: rgb(11 18 38 / 84%); border: 0; color: white }
 
 .venue { display: grid; grid-template-columns: minmax(0, 1fr) 360px; gap: 12px 16px; align-items: start; padding: 0 }
 

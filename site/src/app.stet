@@ -1,7 +1,9 @@
 import widgets/tabs
 import ./game
+import ./rules/medals { medal_for }
 import ./rules/tracks { Track }
 import ./views/planner { Planner }
+import ./views/result { MedalBadge }
 import ./views/stage { Stage }
 
 view Page() {
@@ -18,7 +20,12 @@ view Page() {
         selected={game.track}
         on.select={game.choose_track(value)}
       >
-        view label(track) { {track.label} }
+        view label(track) {
+          {track.label}
+          if medal_for(track, game.best_time_on(track)) is some(medal) {
+            <MedalBadge medal={medal}/>
+          }
+        }
       </tabs.Tabs>
     </header>
     <main>

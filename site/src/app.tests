@@ -22,3 +22,9 @@ test "a run plays out in its own time, and can be skipped" {
   tab.click("Skip to the finish")
   expect tab.is_visible("Push off")
 }
+
+test "a double click starts one run, and doesn't skip it" {
+  tab = open_tab("/")
+  tab.double_click("Push off")
+  expect tab.is_visible("Run 1") and tab.is_visible("Skip to the finish")
+}

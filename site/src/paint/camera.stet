@@ -1,6 +1,6 @@
 // The camera that follows the sled, and how it flattens the world onto a canvas.
 import ../rules/course { Course, trough_radius }
-import ../rules/sled { Sled }
+import ../rules/run { Run }
 import ../rules/space { Vector, blend, ease, up }
 
 // Nothing nearer than this many meters is drawn.
@@ -27,14 +27,28 @@ pub fn Camera.new(eye: Vector, target: Vector, zoom: F64, width: F64, height: F6
 }
 
 // The camera starts high, to show the marks. It drops and widens as the sled gains speed.
-pub fn chasing(course: Course, sled: Sled, width: F64, height: F64) -> Camera {
+pub fn chasing(course: Course, run: Run, seconds: F64, width: F64, height: F64) -> Camera {
+  (sled, lingering) = (run.frame_at(seconds).sled, lingering_at(run, seconds))
   rush = ease(sled.speed, 8.0, 28.0)
-  behind = course.at(sled.distance - blend(8.8, 6.4, rush))
-  in_front = course.at(sled.distance + 9.0)
+  behind = course.at(sled.distance - blend(8.8, 6.4, rush) - 5.5 * lingering)
+  in_front = course.at(sled.distance + 9.0 - 7.0 * lingering)
   drift = trough_radius * sled.swing.sin() * 0.45
   eye = behind.floor + up * blend(4.7, 3.3, rush) + behind.right() * drift
   target = in_front.floor + up * blend(0.9, 1.35, rush) + in_front.right() * drift
   Camera(eye, target, min(height, width) * blend(1.12, 0.9, rush), width, height)
+}
+
+// The camera hangs back for a moment to watch anyone who misses. This runs from 0 to 1.
+fn lingering_at(run: Run, seconds: F64) -> F64 {
+  var most = 0.0
+  for seat, place in run.crew.places {
+    if place is :missed(_) and run.takeoffs[seat] is some(takeoff) {
+      since = seconds - takeoff.seconds
+      most = max(most, ease(since, 0.0, 1.2) - ease(since, 1.8, 3.6))
+    }
+  }
+
+  most
 }
 
 // Where a point is from the camera's own view, with z as its depth.

@@ -1,4 +1,4 @@
-import ../rules/run { Run }
+import ../rules/run { tick }
 import ../rules/samples
 import ../rules/tracks { Track }
 
@@ -21,8 +21,9 @@ test "a shape is cut where it passes behind the camera" {
 test "the sled stays in the picture all the way down, on a wide screen or a phone" {
   (width, height) = each((960.0, 480.0), (360.0, 400.0))
   course = Course(each(Track.meadow, Track.gorge, Track.glacier))
-  for frame in Run(course, samples.crashing_plan()).frames {
-    camera = chasing(course, frame.sled, width, height)
+  ride = Run(course, each(samples.crashing_plan(), samples.with_marks([22, 26, 30, 56])))
+  for index, frame in ride.frames {
+    camera = chasing(course, ride, F64(index) * tick, width, height)
     pixel = camera.flatten(camera.view_of(course.at(frame.sled.distance).surface(frame.sled.swing)))
     expect 0.1 < pixel.x / width < 0.9 and 0.3 < pixel.y / height < 0.9
   }

@@ -14,8 +14,8 @@ import ./markings { Stretch }
 import ./scenery { Prop }
 import ./weather { weather_of }
 
-// Slices of ice are longer and coarser from this many meters ahead.
-const detailed_range = 48
+// This many meters of ice are painted finely, and the rest in longer and coarser slices.
+const detailed_range = 52
 
 const team_color = hex(0xe5383b)
 
@@ -30,7 +30,7 @@ pub fn paint_scene(
 ) {
   pen = fitted_pen(canvas) else return
   sled = run.frame_at(seconds).sled
-  lens = camera.chasing(course, sled, F64(canvas.client_width), F64(canvas.client_height))
+  lens = camera.chasing(course, run, seconds, F64(canvas.client_width), F64(canvas.client_height))
   brush = Brush { pen, camera: lens, weather: weather_of(course.track) }
   paint_backdrop(brush)
   for (range, piece) in pieces_in_view(brush, course, props, sled.distance) {
@@ -77,7 +77,7 @@ fn pieces_in_view(
   }
 
   // Slices start at fixed places on the track, or they would crawl along with the sled.
-  start = (max(distance - 10.0, -lead_in) / 4.0).floor().to_int_clamped(-99, 9999) * 4
+  start = (max(distance - 15.0, -lead_in) / 4.0).floor().to_int_clamped(-99, 9999) * 4
   var from = start
   while F64(from) < min(distance + sight, course.track.length + run_out) {
     to = from + if from - start < detailed_range { 2 } else { 4 }

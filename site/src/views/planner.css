@@ -18,6 +18,13 @@ input[type="range"] { width: 100%; margin: 0; --primary: var(--suit, #7fb2ff); -
 .pusher h3 { color: var(--suit); font-size: 1rem; font-style: italic; font-weight: 800 }
 .pusher header small { flex: 1 }
 
+.limits { display: grid; grid-template-columns: 1fr 1.15fr; gap: 12px }
+.gauge { white-space: nowrap }
+.bar { display: block; height: 4px; margin-top: 2px; overflow: hidden; border-radius: 2px; background: var(--night) }
+.bar span { display: block; height: 100%; background: var(--faint); transition: width 0.4s }
+.over { color: var(--behind); font-weight: 700 }
+.over .bar span { background: var(--behind) }
+
 .seating { grid-template-columns: 104px 1fr; gap: 12px; align-items: center }
 .seating p { margin: 0; font-weight: 700 }
 .seating small { display: block; line-height: 1.3 }

@@ -6,6 +6,9 @@ import ../rules/crew { planned_balance }
 import ../rules/plan { Seat, earliest_mark, latest_mark, widest_angle }
 import ../words
 
+// A speed gauge starts from 25 km/h, since the sled is faster than that at any mark.
+const gauge_floor = 250
+
 pub view Planner() {
   <aside class="planner" aria-label="Your plan">
     <Aim/>
@@ -25,6 +28,10 @@ pub view Planner() {
       >
         view row(athlete) { <Pusher athlete={athlete}/> }
       </Sortable>
+      <small>
+        "Each slider is how far that athlete runs before jumping in."
+        if game.entries.last() is some(last) { " The bars show the jumps in run {last.number}." }
+      </small>
     </section>
     <Seating/>
   </aside>
@@ -67,10 +74,35 @@ view Pusher(athlete: Athlete) {
       value={@mark}
       on.input={game.set_mark(@seat, value)}
     />
-    <small>
-      "Reach {words.meters(athlete.reach)} m, catches up to {words.speed(athlete.catch_speed)} km/h"
-    </small>
+    <Limits athlete={athlete}/>
   </div>
+}
+
+// An athlete's two limits, and how near them the last jump on this track was.
+view Limits(athlete: Athlete) {
+  live jumps = game.entries.last()?.crew.places.filter_map(place => place.jump()) else []
+  (reach, catch_speed) = (words.meters(athlete.reach), words.speed(athlete.catch_speed))
+
+  <div class="limits">
+    if @jumps.first_where(jump => jump.athlete == athlete) is some(jump) {
+      <Gauge used={jump.gap} limit={athlete.reach}>
+        "Gap {words.meters(jump.gap)} of {reach} m"
+      </Gauge>
+      <Gauge used={jump.speed - gauge_floor} limit={athlete.catch_speed - gauge_floor}>
+        "Sled {words.speed(jump.speed)} of {catch_speed} km/h"
+      </Gauge>
+    } else {
+      <Gauge used={0} limit={1}>"Reach {reach} m"</Gauge>
+      <Gauge used={0} limit={1}>"Catches {catch_speed} km/h"</Gauge>
+    }
+  </div>
+}
+
+view Gauge(used: Int, limit: Int, children: view()) {
+  <small class="gauge" class.over={used > limit}>
+    children()
+    <span class="bar"><span style.width="{(100 * used / limit).clamp(0, 100)}%"></span></span>
+  </small>
 }
 
 // The sled from above, with its nose to the right. The center of weight is drawn much further from

@@ -37,9 +37,15 @@ view Split(gate: Size) {
 }
 
 pub view Speedometer() {
-  live speed = gun_speed(game.run.frame_at(game.clock).sled.speed)
+  live is_over = game.phase == :over
+  live top_speed = game.run.frames.map(frame => frame.sled.speed).max() else 0.0
+  live speed =
+    gun_speed(if @is_over { @top_speed } else { game.run.frame_at(game.clock).sled.speed })
 
   <div class="speedometer glass">
+    <small>
+      if @is_over { "Top speed" } else { "Speed" }
+    </small>
     <p><span class="clock" id="speed">{words.speed(@speed)}</span> <small>" km/h"</small></p>
     <ul aria-label="The crew">
       for seat, athlete in game.run.plan.order key athlete {

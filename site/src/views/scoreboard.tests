@@ -19,6 +19,8 @@ test "splits appear as the gates are passed, and add up to the clock" {
   // The clock stays stopped while the sled runs out.
   wait(2s)
   expect tab.texts(role(:timer)) == ["24.01"] and tab.count(css(".void")) == 0
+  expect tab.is_visible("Top speed")
+    and 90.5 <= (tab.texts(css("#speed"))[0].to_float() else 0.0) < 91.6
 }
 
 test "splits are compared with the best earlier run, and not with the latest" {

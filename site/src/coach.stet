@@ -1,0 +1,84 @@
+// What the commentator calls during a run, and what the coach says afterward.
+import ./rules/crew { Jump }
+import ./rules/plan { seat_count }
+import ./rules/run { Run }
+import ./words
+
+const call_seconds = 1.6
+
+// The latest mishap, for a moment after it happens.
+pub fn commentary(run: Run, seconds: F64) -> Text? {
+  var calls = run.scrapes.map(scrape => (scrape.seconds, Text("Into the lip!")))
+  for seat, place in run.crew.places {
+    if place is :missed(jump) and run.takeoffs[seat] is some(takeoff) {
+      calls.push((takeoff.seconds, "{jump.athlete.label} misses the sled!"))
+    }
+  }
+
+  calls.retain(((at, _)) => 0.0 <= seconds - at < call_seconds)
+  (try calls.max_by(((at, _)) => at)).1
+}
+
+// Why a run has no time, if it hasn't one.
+pub fn mishap(run: Run) -> Text? {
+  if run.crash is some(crash) {
+    return "Overturned in {run.track.bend_near(crash.sled.distance).name}"
+  }
+
+  names = misses(run).map(jump => Text(jump.athlete.label))
+  if names.size == seat_count { return "The sled went down alone" }
+  last = try names.last()
+  if names.size == 1 { return "{last} was left behind" }
+  "{names[..names.size - 1].join(", ")} and {last} were left behind"
+}
+
+pub fn advice(run: Run) -> Text {
+  if misses(run).first() is some(jump) { return "{why_missed(jump)} Try an earlier mark." }
+  if run.crash is not none {
+    return "It swung too hard. Try another angle, or more weight in the nose."
+  }
+
+  "{on_the_push(run)} {on_the_ride(run)}"
+}
+
+fn misses(run: Run) -> List<Jump> {
+  run.crew.places.filter_map(place => if place is :missed(jump) { some(jump) } else { none })
+}
+
+fn why_missed(jump: Jump) -> Text {
+  athlete = jump.athlete
+  if not jump.is_slow_enough() {
+    limit = words.speed(athlete.catch_speed)
+    return "The sled was doing {words.speed(jump.speed)} km/h, and {athlete.label} can catch {limit}."
+  }
+
+  limit = words.meters(athlete.reach)
+  "The sled was {words.meters(jump.gap)} m away, and {athlete.label} can reach {limit}."
+}
+
+fn was_easy(jump: Jump) -> Bool {
+  jump.athlete.catch_speed - jump.speed >= 15 and jump.gap * 2 <= jump.athlete.reach
+}
+
+// Only the last athlete can run further without making the sled harder for another to catch.
+fn on_the_push(run: Run) -> Text {
+  jumps = run.crew.places.filter_map(place => place.jump())
+  if jumps.all(was_easy) {
+    return "Everyone got in with ease, so they can all run further."
+  }
+
+  if jumps.last() is some(jump) and was_easy(jump) {
+    return "{jump.athlete.label} could run further."
+  }
+
+  "That was a bold start."
+}
+
+fn on_the_ride(run: Run) -> Text {
+  if run.scrapes.first() is some(scrape) {
+    return "Hitting the lip in {run.track.bend_near(scrape.sled.distance).name} cost speed."
+  }
+
+  wildest = run.frames.max_by(frame => frame.sled.swing_rate.abs())?.sled.distance else 0.0
+  "The sled swung hardest around {run.track.bend_near(wildest).name}, and swinging costs speed."
+}

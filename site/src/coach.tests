@@ -1,0 +1,32 @@
+import ./rules/course { Course }
+import ./rules/samples { crashing_plan, plan_of, with_marks }
+
+fn run_of(marks: [plan.Mark; 4]) -> Run { Run(Course(:meadow), with_marks(marks)) }
+
+test "everyone who was left behind is named" {
+  expect mishap(run_of([14, 18, 22, 26])) is none
+  expect mishap(run_of([22, 26, 30, 56])) == "Pip was left behind"
+  expect mishap(run_of([26, 28, 30, 32])) == "Bruno, Ingrid and Kofi were left behind"
+  expect mishap(run_of([50, 52, 54, 56])) == "The sled went down alone"
+}
+
+test "a miss is explained by the limit that was broken" {
+  expect advice(run_of([26, 28, 30, 32]))
+    == "The sled was doing 43.0 km/h, and Bruno can catch 40.5. Try an earlier mark."
+  expect advice(run_of([20, 36, 38, 40])).contains("m away, and Ingrid can reach 0.90.")
+}
+
+test "the coach only asks for later jumps where there was room" {
+  expect advice(run_of([14, 18, 22, 26])).starts_with("Everyone got in with ease")
+  expect advice(run_of([22, 26, 30, 32])).starts_with("Pip could run further.")
+  expect advice(run_of([18, 26, 37, 43])).starts_with("That was a bold start.")
+}
+
+test "a crash and a scrape are placed in their bends" {
+  expect mishap(Run(Course(:glacier), crashing_plan())) == "Overturned in Carousel"
+
+  scraping = Run(Course(:glacier), plan_of(0, [:pip, :ingrid, :kofi, :bruno], [14, 18, 22, 26]))
+  expect advice(scraping).ends_with("Hitting the lip in Carousel cost speed.")
+  expect commentary(scraping, scraping.scrapes[0].seconds + 1.0) == "Into the lip!"
+  expect commentary(scraping, scraping.scrapes[0].seconds - 0.1) is none
+}

@@ -1,0 +1,63 @@
+import test_tabs { BrowserTab, css, wait }
+import ../helpers { finish_run, load_plan, open_page, race }
+import ../rules/samples { crashing_plan, with_marks }
+
+with test_tabs
+
+fn verdict(tab: BrowserTab) -> List<Text> { tab.texts(css(".result h2, .result .summary")) }
+
+test "a result gives the margin to the earlier best, and to the next medal" {
+  tab = open_page()
+  finish_run(tab)
+  expect verdict(tab) == ["Your best: 24.01", "Bronze is 0.41 away."]
+  race(tab, with_marks([18, 22, 26, 30]))
+  expect verdict(tab) == ["Your best: 23.38", "0.63 faster than run 1. Silver is 0.23 away."]
+  expect tab.count(css(".result .bronze")) == 1
+  finish_run(tab)
+  expect verdict(tab) == ["The time stands: 23.38", "Level with run 2. Silver is 0.23 away."]
+  race(tab, with_marks([16, 20, 24, 28]))
+  expect verdict(tab) == ["The time stands: 23.65", "0.27 slower than run 2. Bronze is 0.05 away."]
+  tab.click("Back to the start")
+  expect tab.texts(css(".briefing p")) == ["Your best here is 23.38"]
+  expect tab.texts(css(".briefing li")) == ["23.60", "23.15", "22.95"]
+}
+
+test "a fast run with someone left behind wins nothing" {
+  tab = open_page()
+  load_plan(tab, with_marks([22, 26, 30, 56]))
+  tab.click("Push off")
+  wait(7250ms)
+  expect tab.texts(css(".call")) == ["Pip misses the sled!"]
+  tab.click("Skip to the finish")
+  expect verdict(tab) == ["No time", "Pip was left behind."]
+  tab.click("Back to the start")
+  expect tab.texts(css(".briefing p")) == ["No time stands here yet."]
+  expect tab.count(css("[role=tab] .medal")) == 0
+}
+
+test "a crash keeps the splits that were reached" {
+  tab = open_page()
+  tab.click("Aurora Glacier")
+  race(tab, crashing_plan(), track: :glacier)
+  expect verdict(tab) == ["No time", "Overturned in Carousel."]
+  expect tab.texts(css(".split")) == ["6.85", "10.00", "–", "–"]
+}
+
+test "a medal goes on its track's tab, but not until the run is over" {
+  tab = open_page()
+  load_plan(tab, with_marks([22, 26, 30, 34]))
+  tab.click("Push off")
+  expect tab.count(css("[role=tab] .medal")) == 0
+  tab.click("Skip to the finish")
+  expect tab.count(css("[role=tab] .medal")) == 1
+  expect tab.count(css("[role=tab][aria-selected=true] .silver")) == 1
+}
+
+test "each athlete's card shows how near the limits the last jump was" {
+  tab = open_page()
+  expect tab.texts(css(".suit-bruno .gauge")) == ["Reach 1.30 m", "Catches 40.5 km/h"]
+  race(tab, with_marks([26, 28, 30, 32]))
+  expect tab.texts(css(".suit-bruno .gauge")) == ["Gap 0.51 of 1.30 m", "Sled 43.0 of 40.5 km/h"]
+  expect tab.texts(css(".suit-bruno .gauge.over")) == ["Sled 43.0 of 40.5 km/h"]
+  expect tab.count(css(".suit-pip .gauge.over")) == 0
+}
