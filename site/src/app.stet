@@ -2,6 +2,7 @@ import widgets/tabs
 import ./game
 import ./rules/medals { medal_for }
 import ./rules/tracks { Track }
+import ./views/lines { LineChart }
 import ./views/planner { Planner }
 import ./views/result { MedalBadge }
 import ./views/stage { Stage }
@@ -32,6 +33,7 @@ view Page() {
       <tabs.Panel id="tracks" class="venue">
         <Stage/>
         <Planner/>
+        <LineChart/>
       </tabs.Panel>
     </main>
   </div>

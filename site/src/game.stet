@@ -121,6 +121,14 @@ pub fn push_off() {
   @clock = 0.0
 }
 
+// Plays a recorded run again, from a distance down the track.
+pub fn replay(number: Int, from: F64 = 0.0) {
+  entry = @entries.first_where(other => other.number == number) else return
+  again = Run(@course, entry.plan)
+  @clock = again.seconds_to(from) else again.end_of_race()
+  @playback = Playback { run: again, number, is_replay: true }
+}
+
 pub fn skip_to_finish() {
   if @phase == :racing { @clock = @run.end_of_race() }
 }

@@ -7,6 +7,7 @@ pub fn hex(code: u32) -> Color {
 }
 
 pub const white = hex(0xffffff)
+pub const gold = hex(0xffb800)
 pub const ink = hex(0x141b33)
 
 pub fn Color.mixed(self, other: Color, share: F64) -> Color { self + (other - self) * share }

@@ -3,10 +3,11 @@ import ../rules/athletes { Athlete }
 import ../rules/course { Course }
 import ../rules/crew
 import ../rules/plan { Plan, Seat }
+import ../rules/run { Run }
 import ../rules/sled { groove_length, groove_swing }
 import ../rules/space { blend, up }
 import ./brush { Brush }
-import ./color { Color, hex, ink }
+import ./color { Color, gold, hex, ink }
 import ./figures { suit_color }
 
 pub data Stretch { from: F64, to: F64 }
@@ -28,6 +29,15 @@ pub fn paint_plan(brush: Brush, course: Course, stretch: Stretch, plan: Plan) {
     half_widths = if stretch.to == groove_length { (0.2, 0.0) } else { (0.05, 0.05) }
     paint_ribbon(brush, course, stretch, swings, half_widths, groove_color)
   }
+}
+
+// The line that an earlier run took.
+pub fn paint_line(brush: Brush, course: Course, stretch: Stretch, run: Run) {
+  (some(entered), some(left)) =
+    (run.seconds_to(stretch.from), run.seconds_to(stretch.to)) else return
+  if stretch.from < 0.0 or entered > run.end_of_race() { return }
+  swings = (run.frame_at(entered).sled.swing, run.frame_at(left).sled.swing)
+  paint_ribbon(brush, course, stretch, swings, (0.022, 0.022), gold)
 }
 
 pub fn paint_gate_lines(brush: Brush, course: Course, stretch: Stretch) {

@@ -7,7 +7,7 @@ import ./backdrop { paint_backdrop }
 import ./bobsled
 import ./brush { Brush, fitted_pen, sight }
 import ./camera
-import ./color { hex }
+import ./color { gold, hex }
 import ./figures
 import ./ice
 import ./markings { Stretch }
@@ -21,45 +21,65 @@ const team_color = hex(0xe5383b)
 
 type Piece = slice(from: Int, to: Int) | prop(index: Size)
 
-pub fn paint_scene(
-  canvas: HTMLCanvasElement,
-  course: Course,
-  props: [Prop],
-  run: Run,
-  seconds: F64,
-) {
+// `rival` is shown as a line on the ice, and as a ghost sled that set off at the same moment.
+pub data Scene { course: read Course, props: [Prop], run: read Run, rival: read Run?, seconds: F64 }
+
+pub fn Scene.paint(self, canvas: HTMLCanvasElement) {
   pen = fitted_pen(canvas) else return
-  sled = run.frame_at(seconds).sled
-  lens = camera.chasing(course, run, seconds, F64(canvas.client_width), F64(canvas.client_height))
-  brush = Brush { pen, camera: lens, weather: weather_of(course.track) }
+  (width, height) = (F64(canvas.client_width), F64(canvas.client_height))
+  lens = camera.chasing(@course, @run, @seconds, width, height)
+  brush = Brush { pen, camera: lens, weather: weather_of(@course.track) }
   paint_backdrop(brush)
-  for (range, piece) in pieces_in_view(brush, course, props, sled.distance) {
+  for (range, piece) in pieces_in_view(
+    brush,
+    @course,
+    @props,
+    @run.frame_at(@seconds).sled.distance,
+  ) {
     pen.global_alpha = 1.0 - ease(range, 0.6 * sight, sight)
     match piece {
-      :prop(index) => props[index].paint(brush, seconds)
-      :slice(from, to) => {
-        facets = if to - from > 2 { 8 } else { 18 }
-        ice.paint_slice(brush, course.at(F64(from)), course.at(F64(to)), from.floor_div(2), facets)
-        stretch = Stretch { from: F64(from), to: F64(to) }
-        markings.paint_gate_lines(brush, course, stretch)
-        markings.paint_plan(brush, course, stretch, run.plan)
-      }
+      :prop(index) => @props[index].paint(brush, @seconds)
+      :slice(from, to) => @paint_slice(brush, from, to)
     }
   }
 
+  if @rival is some(ghost) { @paint_ghost(brush, ghost) }
   pen.global_alpha = 1.0
-  paint_team(brush, course, run, seconds)
+  @paint_team(brush)
 }
 
-fn paint_team(brush: Brush, course: Course, run: Run, seconds: F64) {
-  chassis = bobsled.chassis_of(course, run, seconds)
-  bobsled.paint_shadow(brush, course, run, seconds)
+fn Scene.paint_slice(self, brush: Brush, from: Int, to: Int) {
+  stretch = Stretch { from: F64(from), to: F64(to) }
+  facets = if to - from > 2 { 8 } else { 18 }
+  ice.paint_slice(
+    brush,
+    @course.at(stretch.from),
+    @course.at(stretch.to),
+    from.floor_div(2),
+    facets,
+  )
+  markings.paint_gate_lines(brush, @course, stretch)
+  if @rival is some(ghost) { markings.paint_line(brush, @course, stretch, ghost) }
+  markings.paint_plan(brush, @course, stretch, @run.plan)
+}
+
+// The ghost fades as it nears the camera, and before a wall could come between them.
+fn Scene.paint_ghost(self, brush: Brush, ghost: Run) {
+  chassis = bobsled.chassis_of(@course, ghost, @seconds)
+  depth = brush.camera.view_of(chassis.origin).z
+  brush.pen.global_alpha = 0.55 * (ease(depth, 3.0, 6.0) - ease(depth, 30.0, 45.0))
+  bobsled.paint_hull(brush, chassis, gold)
+}
+
+fn Scene.paint_team(self, brush: Brush) {
+  chassis = bobsled.chassis_of(@course, @run, @seconds)
+  bobsled.paint_shadow(brush, @course, @run, @seconds)
   bobsled.paint_hull(brush, chassis, team_color)
-  for seat, athlete in run.plan.order {
-    figures.pose_of(course, run, seat, chassis, seconds).paint(brush, athlete)
+  for seat, athlete in @run.plan.order {
+    figures.pose_of(@course, @run, seat, chassis, @seconds).paint(brush, athlete)
   }
 
-  bobsled.paint_spray(brush, course, run, seconds)
+  bobsled.paint_spray(brush, @course, @run, @seconds)
 }
 
 // Each piece comes with its distance from the camera, and the farthest is first.

@@ -52,6 +52,11 @@ pub fn Run.duration(self) -> F64 { F64(@frames.size - 1) * tick }
 // When the sled finished or crashed. The rest of the recording shows it coming to a stop.
 pub fn Run.end_of_race(self) -> F64 { @crash?.seconds else F64(@sheet.total.units) / 100.0 }
 
+// Every meeting with the lip, including one that turned the sled over.
+pub fn Run.blows(self) -> List<Incident> {
+  if @crash is some(crash) { @scrapes + [crash] } else { @scrapes }
+}
+
 // What the race's clock shows at a time in the recording. It stops when the race ends.
 pub fn Run.clock_at(self, seconds: F64) -> Seconds { reading(min(seconds, @end_of_race())) }
 

@@ -3,7 +3,7 @@ import browser
 import icons { Icon }
 import ../coach
 import ../game
-import ../paint/scene { paint_scene }
+import ../paint/scene { Scene }
 import ../paint/scenery { props_of }
 import ./result { Briefing, Result }
 import ./scoreboard { Scoreboard, Speedometer }
@@ -33,10 +33,18 @@ view Picture() {
   live props = props_of(game.course)
 
   task paint {
-    restart on game.run.track, game.run.plan, game.clock, @resizes
+    restart on game.run.track, game.run.plan, game.rival?.run.plan, game.clock, @resizes
 
     await next_draw()
-    paint_scene(document.element("canvas#scene"), game.course, @props, game.run, game.clock)
+    scene = Scene {
+      course: game.course,
+      props: @props,
+      run: game.run,
+      rival: game.rival?.run,
+      seconds: game.clock,
+    }
+
+    scene.paint(document.element("canvas#scene"))
   }
 
   <canvas

@@ -1,0 +1,63 @@
+// The chart of the lines that the runs have taken.
+import browser
+import ../game
+import ../paint/chart { Lines, paint_chart }
+import ../rules/run { Run }
+
+const earlier_lines = 5
+
+pub view LineChart() {
+  var resizes = 0
+  live number = game.run_number else game.entries.last()?.number
+  live newest: Run? = if game.phase != :planning {
+    game.run
+  } else {
+    game.entries.last().map(entry => Run(game.course, entry.plan))
+  }
+
+  live others =
+    game.entries.filter(entry => entry.number != @number and entry.number != game.rival?.number)
+  live earlier =
+    @others[max(0, @others.size - earlier_lines)..].map(entry => Run(game.course, entry.plan))
+
+  task paint {
+    restart on game.track, game.phase, game.clock, game.rival?.name, @number, @others, @resizes
+
+    await next_draw()
+    seconds = if game.phase == :planning { F64.infinity() } else { game.clock }
+    lines = Lines { earlier: @earlier, rival: game.rival?.run, newest: @newest, seconds }
+    paint_chart(document.element("canvas#lines"), game.course, lines)
+  }
+
+  <section class="lines">
+    <header>
+      <h2>"The line"</h2>
+      <small>
+        if @number is none {
+          "Each run is drawn here, swinging between the left wall (top) and the right."
+        } else {
+          "Click the line to watch from there."
+        }
+      </small>
+      <ul aria-label="Key">
+        if @number is some(shown) { <li class="newest">"run {shown}"</li> }
+        if game.rival is some(rival) and rival.number != @number {
+          <li class="rival">{rival.name}</li>
+        }
+        if not @earlier.is_empty() { <li class="earlier">"others"</li> }
+      </ul>
+    </header>
+    <canvas
+      id="lines"
+      role="img"
+      aria-label="The lines of your runs"
+      class.playable={@number is not none}
+      on.mount={ResizeObserver(_ => @resizes += 1).observe(element)}
+      on.click={
+        if @number is some(shown) {
+          game.replay(shown, from: event.x / event.width * game.track.length)
+        }
+      }
+    ></canvas>
+  </section>
+}
