@@ -13,6 +13,17 @@
   --behind: #ff8f8f;
 }
 
+/* The ready-made parts take their surfaces from these. */
+:root, .dark {
+  --background: var(--panel);
+  --card: var(--panel);
+  --popover: var(--raised);
+  --muted: var(--raised);
+  --muted-foreground: var(--faint);
+  --accent: var(--raised);
+  --border: var(--line);
+}
+
 html, body { background: var(--night); font-variant-numeric: tabular-nums }
 
 .page { max-width: 1560px; margin: 0 auto; padding: 12px 20px 40px; background: none }
@@ -33,7 +44,7 @@ html, body { background: var(--night); font-variant-numeric: tabular-nums }
 
 .glass { background: rgb(11 18 38 / 84%); border: 0; color: white }
 
-.venue { display: grid; grid-template-columns: minmax(0, 1fr) 360px; gap: 12px 16px; align-items: start; padding: 0 }
+.venue { display: grid; grid-template-columns: minmax(0, 1fr) 360px; gap: 12px 16px; padding: 0 }
 
 .suit-bruno { --suit: #ff8a3d }
 .suit-ingrid { --suit: #ffd23f }

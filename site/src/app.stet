@@ -2,6 +2,7 @@ import widgets/tabs
 import ./game
 import ./rules/medals { medal_for }
 import ./rules/tracks { Track }
+import ./views/history { History }
 import ./views/lines { LineChart }
 import ./views/planner { Planner }
 import ./views/result { MedalBadge }
@@ -34,6 +35,7 @@ view Page() {
         <Stage/>
         <Planner/>
         <LineChart/>
+        <History/>
       </tabs.Panel>
     </main>
   </div>

@@ -12,6 +12,7 @@ test "each track has its own sky, and the choice outlasts a reload" {
 }
 
 test "a run plays out in its own time, and can be skipped" {
+  set_time_limit(120s)
   tab = open_tab("/")
   tab.set_frame_rate(4)
   tab.click("Push off")

@@ -23,6 +23,9 @@ live books = storage.slot("logbooks", Map<Track, Logbook>())
 pub var track = @last_track.value
 var playback: Playback? = none
 
+// The number of a run that the player has chosen to compare with, in place of the best.
+pub var pinned: Int? = none
+
 // How many seconds of the playback have gone by.
 pub var clock = 0.0
 
@@ -60,7 +63,8 @@ pub fn entries_on(venue: Track) -> List<Entry> {
 pub fn best_time_on(venue: Track) -> Seconds? { best_of(entries_on(venue))?.time() }
 
 live others = @entries.filter(entry => entry.number != @run_number)
-live rival_entry = best_of(@others) else @others.last()
+live pinned_entry = @others.first_where(entry => entry.number == @pinned)
+live rival_entry = @pinned_entry else best_of(@others) else @others.last()
 
 pub live rival = @rival_entry.map(entry => Rival {
   name: "run {entry.number}",
@@ -85,7 +89,12 @@ pub fn choose_track(choice: Track) {
   if choice == @track { return }
   return_to_start()
   @track = choice
+  @pinned = none
   @last_track.set(choice)
+}
+
+pub fn toggle_pin(number: Int) {
+  @pinned = if @pinned == number { none } else { number }
 }
 
 pub fn aim(angle: Int) {

@@ -9,6 +9,7 @@ const earlier_lines = 5
 pub view LineChart() {
   var resizes = 0
   live number = game.run_number else game.entries.last()?.number
+  live can_replay = game.entries.any(entry => entry.number == @number)
   live newest: Run? = if game.phase != :planning {
     game.run
   } else {
@@ -35,7 +36,7 @@ pub view LineChart() {
       <small>
         if @number is none {
           "Each run is drawn here, swinging between the left wall (top) and the right."
-        } else {
+        } else if @can_replay {
           "Click the line to watch from there."
         }
       </small>
@@ -51,7 +52,7 @@ pub view LineChart() {
       id="lines"
       role="img"
       aria-label="The lines of your runs"
-      class.playable={@number is not none}
+      class.playable={@can_replay}
       on.mount={ResizeObserver(_ => @resizes += 1).observe(element)}
       on.click={
         if @number is some(shown) {

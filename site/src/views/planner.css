@@ -2,6 +2,7 @@
   display: grid;
   grid-area: 1 / 2 / 3 / 3;
   gap: 14px;
+  align-content: space-between;
   padding: 14px;
   border-radius: 14px;
   background: var(--panel);

@@ -1,0 +1,127 @@
+// The logbook for the chosen track.
+import fields
+import icons { Icon }
+import extra/data_table
+import ../game
+import ../rules/logbook { Entry }
+import ../rules/medals { medal_for }
+import ../rules/timing { Seconds }
+import ../words
+import ./result { MedalBadge }
+
+// The figures that the table can be sorted by.
+data Row {
+  number: Int,
+  time: Seconds?,
+  start: Seconds?,
+  upper: Seconds?,
+  middle: Seconds?,
+  lower: Seconds?,
+}
+
+Row is fields.Fields
+
+fn row_of(entry: Entry) -> Row {
+  splits = entry.sheet.splits
+  Row {
+    number: entry.number,
+    time: entry.time(),
+    start: splits.get(0),
+    upper: splits.get(1),
+    middle: splits.get(2),
+    lower: splits.get(3),
+  }
+}
+
+pub view History() {
+  live columns = [
+    data_table.column("number", "Run"),
+    data_table.column("time", "Time"),
+    data_table.column("start", "Start"),
+    data_table.column("upper", "Upper"),
+    data_table.column("middle", "Middle"),
+    data_table.column("lower", "Lower"),
+    data_table.column("plan", "Plan", has_data: false),
+    data_table.column("actions", "Actions", has_data: false),
+  ]
+
+  live rows = game.entries.map(row_of)
+  live table = data_table.table(@rows, row => "{row.number}", @columns, default_sort: "-number")
+
+  <section class="history">
+    <header>
+      <h2>"Runs on {game.track.label}"</h2>
+    </header>
+    <data_table.Table table={@table} label="Runs" empty="No runs here yet.">
+      view cell(row, field) {
+        entry = game.entries.first_where(other => other.number == row.number) else return
+        match field {
+          "time" => <Time entry={entry}/>
+          "plan" => <PlanSummary entry={entry}/>
+          "actions" => <Actions entry={entry}/>
+          else => <span class="reading">{@table.cell_text(row, field)}</span>
+        }
+      }
+    </data_table.Table>
+    if @table.page_count > 1 { <data_table.Footer table={@table}/> }
+  </section>
+}
+
+view Time(entry: Entry) {
+  <span class="time" class.ahead={entry.number == game.best?.number}>
+    if entry.time() is some(time) {
+      if medal_for(game.track, time) is some(medal) { <MedalBadge medal={medal}/> }
+      "{time}"
+    } else if entry.sheet.is_finished() {
+      <span class="behind">"{entry.crew.places.count(place => place.is_taken())} of 4 aboard"</span>
+    } else {
+      <span class="behind">"Overturned"</span>
+    }
+  </span>
+}
+
+view PlanSummary(entry: Entry) {
+  <span class="summary">
+    for seat, athlete in entry.plan.order key athlete {
+      is_aboard = entry.crew.places[seat].is_taken()
+      <span class="jump suit-{athlete.name}" class.failed={not is_aboard}>
+        "{athlete.label} {entry.plan.marks[seat]}"
+        if not is_aboard { <span class="sr-only">" (missed)"</span> }
+      </span>
+    }
+    <small>{words.angle(entry.plan.angle)}</small>
+  </span>
+}
+
+view Actions(entry: Entry) {
+  <span class="actions">
+    <button
+      class="ghost small"
+      aria-label="Watch run {entry.number}"
+      on.click={
+        game.replay(entry.number)
+        Window.scroll_into_view("scene")
+      }
+    >
+      <Icon name={icons.play}/>"Watch"
+    </button>
+    <button
+      class="ghost small"
+      aria-label="Compare with run {entry.number}"
+      aria-pressed={game.pinned == entry.number}
+      on.click={game.toggle_pin(entry.number)}
+    >
+      <Icon name={icons.ghost}/>"Compare"
+    </button>
+    <button
+      class="ghost small"
+      aria-label="Use the plan of run {entry.number}"
+      on.click={
+        game.adopt(entry.plan)
+        Window.scroll_into_view("scene")
+      }
+    >
+      <Icon name={icons.undo_2}/>"Use plan"
+    </button>
+  </span>
+}

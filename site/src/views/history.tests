@@ -1,0 +1,77 @@
+import test_tabs { BrowserTab, css, role }
+import ../helpers { finish_run, open_page, race }
+import ../rules/samples { crashing_plan, with_marks }
+
+with test_tabs
+
+fn times(tab: BrowserTab) -> List<Text> { tab.texts(css(".history .time")) }
+
+fn after_three_runs() -> BrowserTab {
+  tab = open_page()
+  race(tab, with_marks([22, 26, 30, 34]))
+  race(tab, with_marks([22, 26, 30, 56]))
+  race(tab, with_marks([14, 18, 22, 26]))
+  tab
+}
+
+test "runs are listed newest first, with their splits and plans, and outlast a reload" {
+  tab = after_three_runs()
+  tab.reload()
+  expect times(tab) == ["24.01", "3 of 4 aboard", "22.96"]
+  expect tab.texts(css(".history .time.ahead")) == ["22.96"]
+  expect tab.texts(css(".reading"))[..5] == ["3", "7.18", "7.12", "5.25", "4.46"]
+  expect tab.texts(css(".jump"))[4..8] == ["Bruno 22", "Ingrid 26", "Kofi 30", "Pip 56 (missed)"]
+  tab.click("Time")
+  expect times(tab) == ["22.96", "24.01", "3 of 4 aboard"]
+}
+
+test "an earlier run can be watched, compared with, or planned again" {
+  tab = after_three_runs()
+  tab.click("Compare with run 2")
+  expect tab.is_visible("against run 2")
+  tab.click("Compare with run 2")
+  expect tab.is_visible("against run 1")
+
+  tab.click("Watch run 1")
+  tab.click("Skip to the finish")
+  expect tab.texts(role(:timer)) == ["22.96"] and times(tab).size == 3
+  expect tab.texts(css(".margin.ahead")) == ["−0.43", "−0.40", "−0.14", "−0.08"]
+
+  tab.click("Use the plan of run 2")
+  expect tab.texts(css(".pusher .figure")) == ["22 m", "26 m", "30 m", "56 m"]
+}
+
+test "a run isn't listed until it's over, and counts once even if it's interrupted" {
+  tab = open_page()
+  tab.click("Push off")
+  expect times(tab).is_empty() and tab.is_visible("No runs here yet.")
+  tab.click("Aurora Glacier")
+  race(tab, crashing_plan(), track: :glacier)
+  expect times(tab) == ["Overturned"]
+  tab.click("Cowbell Meadow")
+  expect times(tab) == ["24.01"]
+  tab.click("Push off")
+  tab.reload()
+  expect times(tab) == ["24.01", "24.01"]
+}
+
+test "two tabs that race at once both get into the logbook, and don't disturb each other" {
+  (first, second) = (open_page(), open_page())
+  first.click("Push off")
+  second.type("How far Bruno runs", "26")
+  finish_run(second)
+  second.click("Sunset Gorge")
+  first.click("Skip to the finish")
+  expect first.is_visible("Run 1") and first.texts(role(:timer)) == ["24.01"]
+  expect times(first) == ["1 of 4 aboard", "24.01"]
+}
+
+test "the page still runs if its storage is damaged or full" {
+  tab = open_page()
+  for key in ["logbooks", "plans", "track"] { tab.store(:local, key, "[[nonsense") }
+  tab.reload()
+  tab.set_storage_full(true)
+  tab.type("How far Pip runs", "45")
+  finish_run(tab)
+  expect tab.texts(role(:timer)) == ["23.84"] and times(tab) == ["23.84"]
+}
