@@ -1,4 +1,5 @@
 import widgets/tabs
+import widgets/toasts
 import ./game
 import ./rules/medals { medal_for }
 import ./rules/tracks { Track }
@@ -38,5 +39,6 @@ view Page() {
         <History/>
       </tabs.Panel>
     </main>
+    <toasts.ToastList/>
   </div>
 }

@@ -1,5 +1,8 @@
 // What the page knows, and every way in which it changes.
+import router
 import storage
+import widgets/toasts
+import ./rules/challenge { accept }
 import ./rules/course { Course }
 import ./rules/logbook { Entry, Logbook, best_of }
 import ./rules/plan { Plan, Seat }
@@ -12,15 +15,17 @@ pub type Phase = planning | racing | over
 // A run that's being played back. `number` is its entry in the logbook.
 data Playback { run: Run, number: Int, is_replay: Bool }
 
-// The earlier run that the one on show is compared with.
-pub data Rival { name: Text, number: Int, run: Run }
+// The run that the one on show is compared with. A friend's has no number.
+pub data Rival { name: Text, number: Int?, run: Run }
 
 live last_track = storage.slot("track", Track.meadow)
 live plans = storage.slot("plans", Map<Track, Plan>())
 live books = storage.slot("logbooks", Map<Track, Logbook>())
 
+live challenge = accept(router.query("challenge") else "")
+
 // This doesn't follow the slot, so that another tab can't change the track in the middle of a run.
-pub var track = @last_track.value
+pub var track = @challenge?.track else @last_track.value
 var playback: Playback? = none
 
 // The number of a run that the player has chosen to compare with, in place of the best.
@@ -64,13 +69,25 @@ pub fn best_time_on(venue: Track) -> Seconds? { best_of(entries_on(venue))?.time
 
 live others = @entries.filter(entry => entry.number != @run_number)
 live pinned_entry = @others.first_where(entry => entry.number == @pinned)
-live rival_entry = @pinned_entry else best_of(@others) else @others.last()
 
-pub live rival = @rival_entry.map(entry => Rival {
-  name: "run {entry.number}",
-  number: entry.number,
-  run: Run(@course, entry.plan),
-})
+pub live friend: Rival? = if @challenge is some(challenge) and challenge.track == @track {
+  Rival { name: "your friend", number: none, run: Run(@course, challenge.plan) }
+} else {
+  none
+}
+
+pub live rival: Rival? =
+  @pinned_entry.map(as_rival) else @friend else (best_of(@others) else @others.last()).map(as_rival)
+
+fn as_rival(entry: Entry) -> Rival {
+  Rival { name: "run {entry.number}", number: entry.number, run: Run(@course, entry.plan) }
+}
+
+task warn_of_damaged_link {
+  if router.query("challenge") is not none and @challenge is none {
+    toasts.show("That challenge link is damaged, so there's no friend to race.", kind: :warning)
+  }
+}
 
 task play {
   run while @playback is not none and @clock < @run.duration()
@@ -95,6 +112,11 @@ pub fn choose_track(choice: Track) {
 
 pub fn toggle_pin(number: Int) {
   @pinned = if @pinned == number { none } else { number }
+}
+
+pub fn drop_challenge() {
+  @last_track.set(@track)
+  router.replace("?")
 }
 
 pub fn aim(angle: Int) {

@@ -8,6 +8,7 @@ import ../rules/medals { medal_for }
 import ../rules/timing { Seconds }
 import ../words
 import ./result { MedalBadge }
+import ./sharing { ChallengeButton }
 
 // The figures that the table can be sorted by.
 data Row {
@@ -51,6 +52,7 @@ pub view History() {
   <section class="history">
     <header>
       <h2>"Runs on {game.track.label}"</h2>
+      <ChallengeButton/>
     </header>
     <data_table.Table table={@table} label="Runs" empty="No runs here yet.">
       view cell(row, field) {

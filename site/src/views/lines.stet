@@ -42,7 +42,7 @@ pub view LineChart() {
       </small>
       <ul aria-label="Key">
         if @number is some(shown) { <li class="newest">"run {shown}"</li> }
-        if game.rival is some(rival) and rival.number != @number {
+        if game.rival is some(rival) and (@number is none or rival.number != @number) {
           <li class="rival">{rival.name}</li>
         }
         if not @earlier.is_empty() { <li class="earlier">"others"</li> }

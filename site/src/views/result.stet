@@ -13,7 +13,10 @@ pub view MedalBadge(medal: Medal) {
 
 pub view Briefing() {
   <div class="briefing glass">
-    if game.entries.is_empty() {
+    if game.friend?.run.time() is some(time) {
+      <p>"Your friend's time to beat is " <strong>"{time}"</strong></p>
+      <button class="link" on.click={game.drop_challenge()}>"Put the challenge aside"</button>
+    } else if game.entries.is_empty() {
       <p>"Late jumps add speed, but a time only stands with all four aboard."</p>
     } else if game.best?.time() is some(time) {
       <p>"Your best here is " <strong>"{time}"</strong></p>
