@@ -37,7 +37,7 @@ html, body { background: var(--night); font-variant-numeric: tabular-nums }
   margin-bottom: 12px;
 }
 
-.masthead hgroup { display: flex; flex-wrap: wrap; gap: 0 14px; align-items: baseline }
+.masthead hgroup { display: flex; flex: 1 1 auto; flex-wrap: wrap; gap: 0 14px; align-items: baseline }
 .masthead h1 { font-size: 1.5rem; font-style: italic; font-weight: 800; text-transform: uppercase }
 .masthead p { margin: 0; color: var(--faint) }
 

@@ -7,6 +7,7 @@ import ./views/history { History }
 import ./views/lines { LineChart }
 import ./views/planner { Planner }
 import ./views/result { MedalBadge }
+import ./views/sound { SoundButton }
 import ./views/stage { Stage }
 
 view Page() {
@@ -30,6 +31,7 @@ view Page() {
           }
         }
       </tabs.Tabs>
+      <SoundButton/>
     </header>
     <main>
       <tabs.Panel id="tracks" class="venue">

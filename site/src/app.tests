@@ -29,3 +29,14 @@ test "a double click starts one run, and doesn't skip it" {
   tab.double_click("Push off")
   expect tab.is_visible("Run 1") and tab.is_visible("Skip to the finish")
 }
+
+test "the sound is off until it's asked for, and a run plays on with it" {
+  tab = open_tab("/")
+  tab.set_frame_rate(4)
+  expect tab.attribute("Sound", "aria-pressed") == "false"
+  tab.click("Sound")
+  tab.click("Push off")
+  wait(4s)
+  tab.click("Skip to the finish")
+  expect tab.attribute("Sound", "aria-pressed") == "true" and tab.is_visible("Your best: 24.01")
+}

@@ -49,6 +49,8 @@ pub live phase: Phase = if @playback is none {
   :over
 }
 
+pub live is_moving = @playback is not none and @clock < @run.duration()
+
 // A run is recorded as it sets off, so that nothing can interrupt that. It's kept out of sight
 // until it's over.
 live unfinished: Int? = if @phase == :racing and @playback?.is_replay == false {
@@ -90,7 +92,7 @@ task warn_of_damaged_link {
 }
 
 task play {
-  run while @playback is not none and @clock < @run.duration()
+  run while @is_moving
 
   var last_frame = await Window.next_frame()
   loop {
