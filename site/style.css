@@ -20,6 +20,7 @@
   --popover: var(--raised);
   --muted: var(--raised);
   --muted-foreground: var(--faint);
+  --secondary: var(--raised);
   --accent: var(--raised);
   --border: var(--line);
 }
@@ -56,3 +57,20 @@ small { color: var(--faint); font-size: 0.78rem }
 .figure { font-weight: 700; white-space: nowrap }
 .ahead { color: var(--ahead) }
 .behind { color: var(--behind) }
+
+@media (max-width: 1100px) {
+  .masthead hgroup { flex-direction: column }
+}
+
+@media (max-width: 900px) {
+  .venue { grid-template-columns: minmax(0, 1fr) }
+}
+
+@media (max-width: 640px) {
+  .page { padding-inline: 10px }
+  .masthead { gap: 0 }
+  .masthead h1 { font-size: 1.25rem }
+  .masthead hgroup { flex-basis: 80% }
+  .masthead [role="tablist"] { order: 1; width: 100%; gap: 0; justify-content: space-between }
+  .masthead [role="tab"] { gap: 3px; font-size: 0.8rem }
+}

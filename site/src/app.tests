@@ -40,3 +40,15 @@ test "the sound is off until it's asked for, and a run plays on with it" {
   tab.click("Skip to the finish")
   expect tab.attribute("Sound", "aria-pressed") == "true" and tab.is_visible("Your best: 24.01")
 }
+
+test "the page fits a phone, and its sliders stay put when a result appears" {
+  tab = open_tab("/")
+  tab.resize(360, 740)
+  tab.set_frame_rate(4)
+  before = tab.bounding_box("Opening angle").y - tab.bounding_box(css(".stage")).y
+  tab.click("Push off")
+  tab.click("Skip to the finish")
+  expect tab.bounding_box("Opening angle").y - tab.bounding_box(css(".stage")).y == before
+  expect not tab.overflows_horizontally(css("html"))
+  expect not tab.bounding_box(css(".scoreboard")).overlaps(tab.bounding_box(css(".speedometer")))
+}

@@ -30,8 +30,8 @@ pub fn Camera.new(eye: Vector, target: Vector, zoom: F64, width: F64, height: F6
 pub fn chasing(course: Course, run: Run, seconds: F64, width: F64, height: F64) -> Camera {
   (sled, lingering) = (run.frame_at(seconds).sled, lingering_at(run, seconds))
   rush = ease(sled.speed, 8.0, 28.0)
-  behind = course.at(sled.distance - blend(8.8, 6.4, rush) - 5.5 * lingering)
-  in_front = course.at(sled.distance + 9.0 - 7.0 * lingering)
+  behind = course.at(sled.distance - blend(8.8, 6.4, rush) - 7.0 * lingering)
+  in_front = course.at(sled.distance + 9.0 - 10.0 * lingering)
   drift = trough_radius * sled.swing.sin() * 0.45
   eye = behind.floor + up * blend(4.7, 3.3, rush) + behind.right() * drift
   target = in_front.floor + up * blend(0.9, 1.35, rush) + in_front.right() * drift

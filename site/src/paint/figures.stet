@@ -103,8 +103,8 @@ fn seated(chassis: Chassis, seat: Seat) -> Pose {
 
 // Someone who misses slides on their front, and drifts to the bottom of the trough as they slow.
 fn sprawled(course: Course, seat: Seat, takeoff: Incident, gap: F64, seconds: F64) -> Pose {
-  fading = (-0.55 * seconds).exp()
-  slide = 0.9 * takeoff.sled.speed * (1.0 - fading) / 0.55
+  fading = (-0.4 * seconds).exp()
+  slide = 0.92 * takeoff.sled.speed * (1.0 - fading) / 0.4
   station = course.at(takeoff.sled.distance + place_along(seat) - 0.55 - gap + slide)
   swing = (takeoff.sled.swing + lane_of(seat)) * fading
   above = station.normal(swing)

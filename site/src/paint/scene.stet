@@ -97,7 +97,7 @@ fn pieces_in_view(
   }
 
   // Slices start at fixed places on the track, or they would crawl along with the sled.
-  start = (max(distance - 15.0, -lead_in) / 4.0).floor().to_int_clamped(-99, 9999) * 4
+  start = (max(distance - 16.0, -lead_in) / 4.0).floor().to_int_clamped(-99, 9999) * 4
   var from = start
   while F64(from) < min(distance + sight, course.track.length + run_out) {
     to = from + if from - start < detailed_range { 2 } else { 4 }

@@ -17,6 +17,7 @@ pub fn Entry.time(self) -> Seconds? { timing.official_time(@sheet, @crew) }
 pub type Logbook { pub readonly entries: List<Entry>, pub readonly runs_made: Size }
   claim @entries.size <= capacity
   claim every entry in @entries { entry.number <= @runs_made }
+  // allow(slow-guard): The first claim keeps the list short.
   claim every later in 0..@entries.size {
     every earlier in 0..later { @entries[earlier].number < @entries[later].number }
   }

@@ -9,6 +9,7 @@
 header { display: flex; flex-wrap: wrap; gap: 8px; align-items: center; justify-content: space-between; margin-bottom: 8px }
 
 .time, .summary, .actions { display: inline-flex; gap: 6px; align-items: center }
+.summary, .actions { flex-wrap: wrap }
 .time { font-weight: 700 }
 .time .behind { font-weight: 400 }
 .jump { padding: 1px 7px; border-radius: 99px; background: var(--raised); color: var(--suit); font-size: 0.78rem; white-space: nowrap }

@@ -1,7 +1,9 @@
 .lines { padding: 12px 14px 8px; border-radius: 14px; background: var(--panel) }
 header { display: flex; flex-wrap: wrap; gap: 2px 10px; align-items: baseline; margin-bottom: 4px }
 canvas { display: block; width: 100%; height: 152px }
-.playable { cursor: pointer }
+button { display: block; width: 100%; padding: 0 }
+button:hover { background: none }
+button:disabled { opacity: 1; cursor: default }
 
 ul { display: flex; gap: 14px; margin: 0 0 0 auto; padding: 0; font-size: 0.78rem; list-style: none }
 li { display: flex; gap: 5px; align-items: center; margin: 0 }

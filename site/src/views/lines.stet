@@ -30,6 +30,13 @@ pub view LineChart() {
     paint_chart(document.element("canvas#lines"), game.course, lines)
   }
 
+  // A press by the keyboard has no place on the line, so it plays the run from the start.
+  fn watch(event: PointerEvent) {
+    share = if event.click_count == 0 { 0.0 } else { event.x / event.width }
+    game.replay(@number else return, from: share * game.track.length)
+    Window.scroll_into_view("scene")
+  }
+
   <section class="lines">
     <header>
       <h2>"The line"</h2>
@@ -48,17 +55,13 @@ pub view LineChart() {
         if not @earlier.is_empty() { <li class="earlier">"others"</li> }
       </ul>
     </header>
-    <canvas
-      id="lines"
-      role="img"
-      aria-label="The lines of your runs"
-      class.playable={@can_replay}
-      on.mount={ResizeObserver(_ => @resizes += 1).observe(element)}
-      on.click={
-        if @number is some(shown) {
-          game.replay(shown, from: event.x / event.width * game.track.length)
-        }
-      }
-    ></canvas>
+    <button
+      class="plain"
+      aria-label="Watch this line"
+      disabled={not @can_replay}
+      on.click={watch(event)}
+    >
+      <canvas id="lines" on.mount={ResizeObserver(_ => @resizes += 1).observe(element)}></canvas>
+    </button>
   </section>
 }

@@ -57,4 +57,6 @@ test "a click on the line replays from there, and doesn't count as a run" {
   expect (tab.texts(role(:timer))[0].to_float() else 0.0).is_near(7.18, 0.05)
   tab.click("Skip to the finish")
   expect tab.is_visible("Run 1") and tab.texts(css(".lines li")) == ["run 1"]
+  tab.press_in("Watch this line", "enter")
+  expect tab.texts(role(:timer)) == ["0.00"]
 }

@@ -1,8 +1,8 @@
 .planner {
   display: grid;
   grid-area: 1 / 2 / 3 / 3;
-  gap: 14px;
-  align-content: space-between;
+  gap: clamp(14px, 10dvh - 62px, 36px);
+  align-content: start;
   padding: 14px;
   border-radius: 14px;
   background: var(--panel);
@@ -12,7 +12,7 @@ section { display: grid; gap: 6px }
 header { display: flex; gap: 8px; align-items: baseline; justify-content: space-between }
 input[type="range"] { width: 100%; margin: 0; --primary: var(--suit, #7fb2ff); --ring: var(--primary) }
 
-.crew { display: grid; gap: 6px }
+.crew { display: grid; gap: clamp(6px, 4dvh - 26px, 14px) }
 .crew :global(li) { padding: 8px 12px 8px 2px; border: 0; border-radius: 10px; background: var(--raised) }
 
 .pusher { display: grid; flex: 1; gap: 3px; min-width: 0 }
@@ -32,3 +32,8 @@ input[type="range"] { width: 100%; margin: 0; --primary: var(--suit, #7fb2ff); -
 .hull { fill: #e5383b }
 circle { fill: var(--suit); stroke: var(--night); stroke-width: 1.5 }
 .center { fill: white }
+
+@media (max-width: 900px) {
+  .planner { grid-area: auto }
+  header { flex-wrap: wrap; row-gap: 0 }
+}

@@ -16,3 +16,7 @@ h2 { display: flex; gap: 8px; align-items: center; font-size: 1.35rem; font-styl
 .gold { color: #ffd23f }
 
 @keyframes rise { from { opacity: 0; translate: 0 16px } }
+
+@media (max-width: 640px) {
+  .briefing, .result { max-width: none; padding-bottom: 0; background: none }
+}

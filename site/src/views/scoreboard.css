@@ -32,3 +32,12 @@ ul li {
 
 ul .aboard { background: var(--suit); color: var(--night) }
 ul .missed { border: 2px dashed var(--behind); color: var(--behind); text-decoration: line-through }
+
+@media (max-width: 640px) {
+  .scoreboard, .speedometer { top: 8px; padding: 6px 9px }
+  .scoreboard { left: 8px }
+  .speedometer { right: 8px; min-width: 0 }
+  .clock, .speedometer .clock { font-size: 1.35rem }
+  ol { font-size: 0.72rem; line-height: 1.3 }
+  ul li { width: 21px; height: 21px; font-size: 0.66rem }
+}

@@ -26,7 +26,10 @@ pub view SoundButton() {
       output.rumble_at(game.run.frame_at(game.clock).sled.speed)
 
       // A skip would otherwise sound everything that it passed, all at once.
-      for cue in cues_between(game.run, max(heard_until, game.clock - 0.3), game.clock) { output.sound(cue) }
+      for cue in cues_between(game.run, max(heard_until, game.clock - 0.3), game.clock) {
+        output.sound(cue)
+      }
+
       heard_until = game.clock
     }
   }

@@ -67,6 +67,7 @@ view Buttons() {
   fn press(event: PointerEvent) {
     if event.click_count > 1 { return }
     if @is_racing { game.skip_to_finish() } else { game.push_off() }
+    Window.scroll_into_view("scene")
   }
 
   <div class="buttons">
