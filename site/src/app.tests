@@ -52,3 +52,10 @@ test "the page fits a phone, and its sliders stay put when a result appears" {
   expect not tab.overflows_horizontally(css("html"))
   expect not tab.bounding_box(css(".scoreboard")).overlaps(tab.bounding_box(css(".speedometer")))
 }
+
+test "nothing that's clicked at random breaks the page" {
+  set_time_limit(180s)
+  tab = open_tab("/")
+  tab.set_frame_rate(2)
+  tab.run_random_steps(60)
+}

@@ -12,7 +12,8 @@ const lip_colors = [hex(0xe5383b), white]
 // `stripe` counts slices along the track. Shading them by turns is what gives a sense of speed.
 pub fn paint_slice(brush: Brush, near: Station, far: Station, stripe: Int, facets: Int) {
   for facet in 0..facets {
-    (left, right) = (F64(facet) / F64(facets), F64(facet + 1) / F64(facets))
+    // Each facet runs on under the next, so that the dark of the night can't show between them.
+    (left, right) = (F64(facet) / F64(facets), min(1.0, (F64(facet) + 1.25) / F64(facets)))
     swing = blend(near.left_lip, near.right_lip, (left + right) / 2.0)
     shade = 0.5 - 0.44 * (swing - 0.2).cos() + 0.22 * swing.abs() + 0.03 * F64(stripe.floor_mod(2))
     color = brush.weather.lit_ice.mixed(brush.weather.shaded_ice, shade)
