@@ -69,6 +69,7 @@ pub fn entries_on(venue: Track) -> List<Entry> {
 
 pub fn best_time_on(venue: Track) -> Seconds? { best_of(entries_on(venue))?.time() }
 
+// The rival is the pinned run, or else a friend's, or else the best other run, or else the latest.
 live others = @entries.filter(entry => entry.number != @run_number)
 live pinned_entry = @others.first_where(entry => entry.number == @pinned)
 

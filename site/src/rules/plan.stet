@@ -9,6 +9,7 @@ pub const latest_mark = 56
 
 // This is more than anyone's reach, so nobody can get in ahead of their turn.
 pub const mark_spacing = 2
+claim every athlete: Athlete { athlete.reach < 100 * mark_spacing }
 
 // Seats are counted from the nose, and are boarded in that order.
 pub type Seat = Int where 0 <= it < seat_count

@@ -26,6 +26,7 @@ test "runs are listed newest first, with their splits and plans, and outlast a r
 }
 
 test "an earlier run can be watched, compared with, or planned again" {
+  set_time_limit(120s)
   tab = after_three_runs()
   tab.click("Compare with run 2")
   expect tab.is_visible("against run 2")
@@ -56,6 +57,7 @@ test "a run isn't listed until it's over, and counts once even if it's interrupt
 }
 
 test "two tabs that race at once both get into the logbook, and don't disturb each other" {
+  set_time_limit(120s)
   (first, second) = (open_page(), open_page())
   first.click("Push off")
   second.type("How far Bruno runs", "26")

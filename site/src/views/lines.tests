@@ -60,3 +60,13 @@ test "a click on the line replays from there, and doesn't count as a run" {
   tab.press_in("Watch this line", "enter")
   expect tab.texts(role(:timer)) == ["0.00"]
 }
+
+test "other runs are drawn faintly" {
+  tab = open_page()
+  race(tab, aimed(0))
+  expect color_on_chart(tab, 10.0, 0.36).r < 45
+  race(tab, aimed(50))
+  race(tab, aimed(-50))
+  expect tab.texts(css(".lines li")) == ["run 3", "run 1", "others"]
+  expect 60 < color_on_chart(tab, 10.0, 0.36).r < 130
+}

@@ -32,6 +32,9 @@ test "reordering changes the balance, and leaves the marks with the seats" {
 
   // Forward is (900 × (92 - 124) + 300 × (105 - 68)) / 599, and right is 200 × (229 - 160) / 599.
   expect tab.texts(css("#balance")) == ["29 mm back, 23 mm right"]
+
+  // In the diagram, the nose is to the right, so the sled's own right is down.
+  expect tab.attribute(css(".center"), "cx") == "-9" and tab.attribute(css(".center"), "cy") == "7"
 }
 
 test "each track keeps its own plan, through a reload" {

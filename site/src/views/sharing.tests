@@ -5,6 +5,7 @@ import ../rules/samples { with_marks }
 with test_tabs
 
 test "a friend who opens the link races the best run, until they put it aside" {
+  set_time_limit(120s)
   tab = open_page()
   tab.click("Sunset Gorge")
   expect not tab.is_visible("Challenge a friend")

@@ -1,5 +1,6 @@
-import test_tabs { BrowserTab, TestColor, css, wait }
+import test_tabs { BrowserTab, TestColor, css, role, wait }
 import ../helpers { load_plan, open_page, race }
+import ../paint/bobsled
 import ../paint/camera
 import ../rules/course { Course }
 import ../rules/plan { Plan }
@@ -61,4 +62,28 @@ test "the last seat is drawn empty if its athlete missed" {
     ice.surface(stopped.swing) + ice.normal(stopped.swing) * 0.7,
   )
   expect (color.b > 220 and color.g < 170) == is_aboard
+}
+
+test "the ghost is where the run to beat was at the same moment" {
+  set_time_limit(120s)
+  (course, tab, fast) = (Course(:meadow), open_page(), with_marks([22, 26, 30, 34]))
+  race(tab, fast)
+  load_plan(tab, Plan())
+  tab.click("Push off")
+  wait(7s)
+  seconds = tab.texts(role(:timer))[0].to_float() else 0.0
+
+  // This is on the ghost's tail, and to one side of its line.
+  tail = bobsled.chassis_of(course, Run(course, fast), seconds).at(0.3, 0.5, -1.4)
+  expect color_of(tab, Plan(), seconds, tail).b < 180
+}
+
+test "a run waits while its tab is hidden" {
+  tab = open_page()
+  tab.click("Push off")
+  tab.hide()
+  wait(1m)
+  tab.show()
+  wait(1s)
+  expect 0.0 < (tab.texts(role(:timer))[0].to_float() else 0.0) < 1.6
 }
