@@ -37,6 +37,28 @@ spec fn is_fair(place: Place) -> Bool {
   }
 }
 
+// What a seat adds to the sled, written out again for the same reason.
+spec fn weight_in(place: Place) -> Int {
+  match place {
+    :taken(jump) => jump.athlete.kilograms
+    :empty | :missed(_) => 0
+  }
+}
+
+// The sled weighs what it does empty, plus those who are aboard.
+pub spec fn true_kilograms(crew: Crew) -> Int {
+  [first, second, third, fourth] = crew.places
+  empty_sled_kilograms + weight_in(first) + weight_in(second) + weight_in(third) + weight_in(fourth)
+}
+
+// The center of weight is the average of where each kilogram is. The empty sled's is in the middle.
+pub spec fn is_true_balance(crew: Crew, balance: Balance) -> Bool {
+  [first, second, third, fourth] = crew.places
+  (a, b, c, d) = (weight_in(first), weight_in(second), weight_in(third), weight_in(fourth))
+  balance.forward == (900 * (a - d) + 300 * (b - c)) / true_kilograms(crew)
+    and balance.right == 200 * (b + d - a - c) / true_kilograms(crew)
+}
+
 pub type Crew { pub readonly places: [Place; 4] }
   claim every place in @places { is_fair(place) }
 
@@ -73,12 +95,17 @@ pub fn Crew.is_complete(self) -> Bool {
 
 // The weight of the sled with whoever is in it.
 pub fn Crew.kilograms(self) -> Int {
+  claim result == true_kilograms(self)
   claim if (every place in @places { place is not :taken(_) }) { result == empty_sled_kilograms }
 
   empty_sled_kilograms + @loads()[0] + @loads()[1] + @loads()[2] + @loads()[3]
 }
 
-pub fn Crew.balance(self) -> Balance { balance_of(@loads()) }
+pub fn Crew.balance(self) -> Balance {
+  claim is_true_balance(self, result)
+
+  balance_of(@loads())
+}
 
 fn Crew.loads(self) -> [Int; 4] {
   [@places[0].kilograms(), @places[1].kilograms(), @places[2].kilograms(), @places[3].kilograms()]

@@ -1,7 +1,7 @@
 // A whole run, worked out from a plan. Nothing in it is random, so a plan always gives the same
 // run, and the page only has to play it back.
 import ./course { Course }
-import ./crew { Crew }
+import ./crew { Crew, is_true_balance, true_kilograms }
 import ./plan { Plan, Seat, seat_count }
 import ./pushing
 import ./sled { Load, Sled }
@@ -63,7 +63,14 @@ pub fn Run.clock_at(self, seconds: F64) -> Seconds { reading(min(seconds, @end_o
 fn Run.is_racing(self) -> Bool { @crash is none and not @sheet.is_finished() }
 fn Run.latest(self) -> Frame { @frames[@frames.size - 1] }
 
+// Those who are aboard count toward the load, and nobody else does.
+spec fn is_load_of(crew: Crew, load: Load) -> Bool {
+  load.kilograms == true_kilograms(crew) and is_true_balance(crew, load.balance)
+}
+
 fn Run.load(self) -> Load {
+  claim is_load_of(@crew, result)
+
   Load { kilograms: @crew.kilograms(), balance: @crew.balance() }
 }
 
@@ -71,6 +78,19 @@ fn Run.is_running(self, seat: Seat) -> Bool { @crew.places[seat] == :empty }
 fn Run.incident(self, sled: Sled) -> Incident { Incident { seconds: @duration() + tick, sled } }
 
 fn Run.race(edit self, course: Course) {
+  // The sled slides once in a tick, and carries just those who were aboard when the tick began.
+  claim Sled.slide.calls.size == 1
+  claim before Sled.slide(_, _, load, _, _) { is_load_of(old @crew, load) }
+
+  // Only those who are still on their feet push it, and only a jump rocks it.
+  claim before pushing.push_of(athlete, _, _) {
+    any seat in 0..seat_count {
+      old @plan.order[seat] == athlete and old @crew.places[seat] == :empty
+    }
+  }
+
+  claim never uses Sled.rock except [Run.jump]
+
   before = @latest()
   var sled = before.sled, gaps = before.gaps, push = 0.0
   for seat, athlete in @plan.order {
@@ -98,6 +118,10 @@ fn Run.race(edit self, course: Course) {
 
 fn Run.jump(edit self, seat: Seat, gap: F64, edit sled: Sled) {
   require @is_running(seat)
+
+  // Someone who misses doesn't touch the sled, and someone who lands only rocks it.
+  claim if @crew.places[seat] is not :taken(_) { identical(sled, old sled) }
+  claim identical(sled, Sled { ..old sled, swing_rate: sled.swing_rate })
 
   athlete = @plan.order[seat]
   @takeoffs[seat] = @incident(sled)

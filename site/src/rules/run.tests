@@ -29,6 +29,24 @@ test "a sled that's an athlete short is timed, but the time doesn't stand" {
   expect run.crew.kilograms() == 210 + 124 + 92 + 105
 }
 
+test "from a miss onward, the sled rides as if that athlete had never been there" {
+  // Without Pip, forward is (900 × 124 + 300 × (92 - 105)) / 531, and right is
+  // 200 × (92 - 229) / 531.
+  (plan, kilograms, forward, right) =
+    each((with_marks([22, 26, 30, 56]), 531, 202, -51), (with_marks([50, 52, 54, 56]), 210, 0, 0))
+  load = Load { kilograms, balance: crew.Balance { forward, right } }
+  (course, run) = (Course(:meadow), on_meadow(plan))
+  missed_at = run.frames.find_where(frame => frame.sled == run.takeoffs[3]?.sled)
+    else panic("the miss moved the sled")
+
+  var sled = copy run.frames[missed_at].sled
+  for frame in run.frames[missed_at + 1..missed_at + 200] {
+    sled.slide(course.at(sled.distance), load, 0.0, tick)
+    _ = sled.meet_lip(course.at(sled.distance))
+    expect frame.sled == sled
+  }
+}
+
 test "a sled that turns over keeps its splits so far, and has no time" {
   run = Run(Course(:glacier), samples.crashing_plan())
   expect run.crew.is_complete() and run.crash is not none
