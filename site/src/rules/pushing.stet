@@ -35,6 +35,12 @@ pub fn measure_jump(athlete: Athlete, gap: F64, sled_speed: F64) -> Jump {
   claim if gap * 100.0 > F64(athlete.reach) { result.gap > athlete.reach }
   claim if sled_speed * 36.0 > F64(athlete.catch_speed) { result.speed > athlete.catch_speed }
 
+  // Nor does it keep anyone out.
+  claim if 0.0 <= gap * 100.0 <= F64(athlete.reach) { result.gap <= athlete.reach }
+  claim if 0.0 <= sled_speed * 36.0 <= F64(athlete.catch_speed) {
+    result.speed <= athlete.catch_speed
+  }
+
   Jump {
     athlete,
     gap: (gap * 100.0).ceil().to_int_clamped(0, 99_999),

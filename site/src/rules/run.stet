@@ -91,6 +91,17 @@ fn Run.race(edit self, course: Course) {
 
   claim never uses Sled.rock except [Run.jump]
 
+  // Nobody jumps before their mark or runs on past it, and the gap that's judged is the one that's
+  // recorded.
+  claim before Run.jump(_, seat, gap, sled) { sled.distance - gap >= F64(old @plan.marks[seat]) }
+  claim every seat in 0..seat_count {
+    if @crew.places[seat] == :empty {
+      not (@latest().sled.distance - @latest().gaps[seat] >= F64(@plan.marks[seat]))
+    }
+  }
+
+  claim every Run.jump(_, seat, gap, _) returned _ { identical(gap, @latest().gaps[seat]) }
+
   before = @latest()
   var sled = before.sled, gaps = before.gaps, push = 0.0
   for seat, athlete in @plan.order {
@@ -118,6 +129,17 @@ fn Run.race(edit self, course: Course) {
 
 fn Run.jump(edit self, seat: Seat, gap: F64, edit sled: Sled) {
   require @is_running(seat)
+
+  // The jump is judged by the true gap and speed. These are in centimeters and tenths of a km/h.
+  spec reach = F64(old @plan.order[seat].reach)
+  spec catch_speed = F64(old @plan.order[seat].catch_speed)
+  claim if gap * 100.0 > reach or old sled.speed * 36.0 > catch_speed {
+    @crew.places[seat] is :missed(_)
+  }
+
+  claim if 0.0 <= gap * 100.0 <= reach and 0.0 <= old sled.speed * 36.0 <= catch_speed {
+    @crew.places[seat] is :taken(_)
+  }
 
   // Someone who misses doesn't touch the sled, and someone who lands only rocks it.
   claim if @crew.places[seat] is not :taken(_) { identical(sled, old sled) }
