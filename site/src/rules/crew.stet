@@ -64,6 +64,16 @@ pub type Crew { pub readonly places: [Place; 4] }
 
 pub Crew is Json
 
+// Whoever jumped for a seat is the athlete whom the boarding order put there.
+pub spec fn follows_order(crew: Crew, order: [Athlete; 4]) -> Bool {
+  every seat in 0..seat_count {
+    match crew.places[seat] {
+      :empty => true
+      :taken(jump) | :missed(jump) => jump.athlete == order[seat]
+    }
+  }
+}
+
 pub fn Crew.new() -> Crew {
   claim every place in result.places { place == :empty }
 

@@ -1,6 +1,6 @@
 // The runs that have been made on one track.
 import json { Json }
-import ./crew { Crew }
+import ./crew { Crew, follows_order }
 import ./plan { Plan }
 import ./run { Run }
 import ./timing { Seconds, Timesheet }
@@ -8,7 +8,14 @@ import ./timing { Seconds, Timesheet }
 pub const capacity = 40
 
 // A run's line isn't kept, since its plan gives that again.
-pub data Entry { number: Int, plan: Plan, crew: Crew, sheet: Timesheet }
+pub type Entry {
+  pub readonly number: Int,
+  pub readonly plan: Plan,
+  pub readonly crew: Crew,
+  pub readonly sheet: Timesheet,
+}
+  claim follows_order(@crew, @plan.order)
+
 pub Entry is Json
 
 pub fn Entry.time(self) -> Seconds? { timing.official_time(@sheet, @crew) }

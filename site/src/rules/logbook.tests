@@ -30,3 +30,12 @@ test "a saved book isn't read if its splits don't add up, or someone boarded who
   expect json.try_decode<Logbook>(saved.replace("24.01", "22.01")) is none
   expect json.try_decode<Logbook>(saved.replace(`"gap":0`, `"gap":200`)) is none
 }
+
+test "a saved book isn't read if someone sits in a seat that the plan gave to another" {
+  var book = Logbook()
+  _ = book.record(run_of([14, 18, 22, 26]))
+
+  // Kofi could have made Ingrid's jump, but then he's aboard twice and she isn't aboard at all.
+  saved = json.encode(book).replace(`"athlete":"ingrid"`, `"athlete":"kofi"`)
+  expect json.try_decode<Logbook>(saved) is none
+}

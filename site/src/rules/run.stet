@@ -1,7 +1,7 @@
 // A whole run, worked out from a plan. Nothing in it is random, so a plan always gives the same
 // run, and the page only has to play it back.
 import ./course { Course }
-import ./crew { Crew, is_true_balance, true_kilograms }
+import ./crew { Crew, follows_order, is_true_balance, true_kilograms }
 import ./plan { Plan, Seat, seat_count }
 import ./pushing
 import ./sled { Load, Sled }
@@ -32,10 +32,7 @@ pub type Run {
   pub readonly crash: Incident? = none,
 }
   claim @frames.size >= 1
-  // The athlete who jumps for a seat is the one whom the plan put there.
-  claim every seat in 0..seat_count {
-    if @crew.places[seat].jump() is some(jump) { jump.athlete == @plan.order[seat] }
-  }
+  claim follows_order(@crew, @plan.order)
 
 pub fn Run.new(course: Course, plan: Plan) -> Run {
   var run = Run { track: course.track, plan, frames: [Frame {}], crew: Crew(), sheet: Timesheet() }
