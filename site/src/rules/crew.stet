@@ -74,6 +74,16 @@ pub spec fn follows_order(crew: Crew, order: [Athlete; 4]) -> Bool {
   }
 }
 
+// This athlete got in, by a jump that was within both of their limits.
+pub spec fn is_aboard(crew: Crew, athlete: Athlete) -> Bool {
+  any place in crew.places {
+    place is :taken(jump)
+      and jump.athlete == athlete
+      and jump.gap <= athlete.reach
+      and jump.speed <= athlete.catch_speed
+  }
+}
+
 pub fn Crew.new() -> Crew {
   claim every place in result.places { place == :empty }
 

@@ -1,9 +1,10 @@
 // The runs that have been made on one track.
 import json { Json }
-import ./crew { Crew, follows_order }
+import ./athletes { Athlete }
+import ./crew { Crew, follows_order, is_aboard }
 import ./plan { Plan }
 import ./run { Run }
-import ./timing { Seconds, Timesheet }
+import ./timing { Seconds, Timesheet, is_official }
 
 pub const capacity = 40
 
@@ -18,7 +19,16 @@ pub type Entry {
 
 pub Entry is Json
 
-pub fn Entry.time(self) -> Seconds? { timing.official_time(@sheet, @crew) }
+pub fn Entry.time(self) -> Seconds? {
+  claim is_official(result, @sheet, @crew)
+
+  // Not even a saved run has a time without the whole team.
+  claim if result is not none {
+    every athlete: Athlete { is_aboard(@crew, athlete) }
+  }
+
+  timing.official_time(@sheet, @crew)
+}
 
 // The oldest entry is first.
 pub type Logbook { pub readonly entries: List<Entry>, pub readonly runs_made: Size }

@@ -1,12 +1,13 @@
 // A whole run, worked out from a plan. Nothing in it is random, so a plan always gives the same
 // run, and the page only has to play it back.
+import ./athletes { Athlete }
 import ./course { Course }
-import ./crew { Crew, follows_order, is_true_balance, true_kilograms }
-import ./plan { Plan, Seat, seat_count }
+import ./crew { Crew, follows_order, is_aboard, is_true_balance, true_kilograms }
+import ./plan { Mark, Plan, Seat, seat_count }
 import ./pushing
 import ./sled { Load, Sled }
 import ./space { blend }
-import ./timing { Seconds, Timesheet }
+import ./timing { Seconds, Timesheet, is_official }
 import ./tracks { Track }
 
 // The run is worked out, and recorded, in steps of this many seconds.
@@ -33,15 +34,28 @@ pub type Run {
 }
   claim @frames.size >= 1
   claim follows_order(@crew, @plan.order)
+  // A sled that has turned over never finishes.
+  claim @crash is none or @sheet.splits.size < 4
 
 pub fn Run.new(course: Course, plan: Plan) -> Run {
+  claim result.plan == plan and result.track == course.track
+
   var run = Run { track: course.track, plan, frames: [Frame {}], crew: Crew(), sheet: Timesheet() }
   while run.is_racing() and run.frames.size < most_ticks { run.race(course) }
   while run.latest().sled.speed > 0.0 and run.frames.size < most_ticks { run.slow_down() }
   run
 }
 
-pub fn Run.time(self) -> Seconds? { timing.official_time(@sheet, @crew) }
+pub fn Run.time(self) -> Seconds? {
+  claim is_official(result, @sheet, @crew)
+
+  // No time stands for a sled that turned over, or that went down without one of the team.
+  claim if result is not none {
+    @crash is none and every athlete: Athlete { is_aboard(@crew, athlete) }
+  }
+
+  timing.official_time(@sheet, @crew)
+}
 
 // How many seconds the recording lasts.
 pub fn Run.duration(self) -> F64 { F64(@frames.size - 1) * tick }
@@ -74,7 +88,12 @@ fn Run.load(self) -> Load {
 fn Run.is_running(self, seat: Seat) -> Bool { @crew.places[seat] == :empty }
 fn Run.incident(self, sled: Sled) -> Incident { Incident { seconds: @duration() + tick, sled } }
 
+// A mark is how far the athlete runs, and they're `gap` behind their place at the sled.
+spec fn has_reached(sled: Sled, gap: F64, mark: Mark) -> Bool { sled.distance - gap >= F64(mark) }
+
 fn Run.race(edit self, course: Course) {
+  proved require @is_racing()
+
   // The sled slides once in a tick, and carries just those who were aboard when the tick began.
   claim Sled.slide.calls.size == 1
   claim before Sled.slide(_, _, load, _, _) { is_load_of(old @crew, load) }
@@ -90,10 +109,10 @@ fn Run.race(edit self, course: Course) {
 
   // Nobody jumps before their mark or runs on past it, and the gap that's judged is the one that's
   // recorded.
-  claim before Run.jump(_, seat, gap, sled) { sled.distance - gap >= F64(old @plan.marks[seat]) }
+  claim before Run.jump(_, seat, gap, sled) { has_reached(sled, gap, old @plan.marks[seat]) }
   claim every seat in 0..seat_count {
     if @crew.places[seat] == :empty {
-      not (@latest().sled.distance - @latest().gaps[seat] >= F64(@plan.marks[seat]))
+      not has_reached(@latest().sled, @latest().gaps[seat], @plan.marks[seat])
     }
   }
 
@@ -110,6 +129,10 @@ fn Run.race(edit self, course: Course) {
   sled.slide(course.at(sled.distance), @load(), push, tick)
   sled.follow_groove(@plan.angle)
   for seat in 0..seat_count {
+    invariant every earlier in 0..seat {
+      @crew.places[earlier] != :empty or not has_reached(sled, gaps[earlier], @plan.marks[earlier])
+    }
+
     is_at_mark = sled.distance - gaps[seat] >= F64(@plan.marks[seat])
     if @is_running(seat) and is_at_mark { @jump(seat, gaps[seat], edit sled) }
   }
@@ -138,6 +161,11 @@ fn Run.jump(edit self, seat: Seat, gap: F64, edit sled: Sled) {
     @crew.places[seat] is :taken(_)
   }
 
+  claim @crew.places[seat] != :empty
+  claim every other in 0..seat_count {
+    other == seat or @crew.places[other] == old @crew.places[other]
+  }
+
   // Someone who misses doesn't touch the sled, and someone who lands only rocks it.
   claim if @crew.places[seat] is not :taken(_) { identical(sled, old sled) }
   claim identical(sled, Sled { ..old sled, swing_rate: sled.swing_rate })
@@ -158,6 +186,8 @@ fn Run.note_scrape(edit self, sled: Sled) {
 
 // A gate is passed partway through a tick, and the clock is read at that instant.
 fn Run.watch_gate(edit self, from: F64, to: F64) {
+  proved require @is_racing()
+
   gate = @track.gates()[@sheet.splits.size]
   if to < gate { return }
   seconds = @duration() + tick * (gate - from) / (to - from)

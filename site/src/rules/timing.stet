@@ -39,15 +39,27 @@ pub fn Timesheet.pass_gate(edit self, clock: Seconds) {
 
 // What the clock read at a gate, if the sled got that far.
 pub fn Timesheet.clock_at(self, gate: Size) -> Seconds? {
+  claim (result is none) == (gate >= @splits.size)
+  claim if result is some(clock) { clock.units == @splits[..gate + 1].sum(split => split.units) }
+  claim if gate == @splits.size - 1 { result == @total }
+
   if gate >= @splits.size { return none }
   Seconds.units(@splits[..gate + 1].sum(split => split.units))
 }
 
+// There's a time exactly when all four seats are taken and all four gates are passed, and it's the
+// sum of the splits.
+pub spec fn is_official(time: Seconds?, sheet: Timesheet, crew: Crew) -> Bool {
+  stands = (every place in crew.places { place is :taken(_) }) and sheet.splits.size == 4
+  match time {
+    some(total) => stands and total.units == sheet.splits.sum(split => split.units)
+    none => not stands
+  }
+}
+
 // The time that goes in the record book, if there is one.
 pub fn official_time(sheet: Timesheet, crew: Crew) -> Seconds? {
-  spec are_all_aboard = every place in crew.places { place is :taken(_) }
-  claim (result is not none) == (are_all_aboard and sheet.splits.size == 4)
-  claim if result is some(time) { time.units == sheet.splits.sum(split => split.units) }
+  claim is_official(result, sheet, crew)
 
   if sheet.is_finished() and crew.is_complete() { sheet.total } else { none }
 }
