@@ -43,14 +43,25 @@ pub Logbook is Json
 
 pub fn Logbook.new() -> Logbook { Logbook { entries: [], runs_made: 0 } }
 
-// Adds a run, and returns its number. A full book drops its oldest run, unless that's the best.
+// Adds a run, and returns its number. A full book drops its oldest run, unless that's the best so
+// far. It stays even if the new run is faster, since that has yet to race its ghost.
 pub fn Logbook.record(edit self, run: Run) -> Int {
-  claim result == old @runs_made + 1
+  claim result == old @runs_made + 1 and @runs_made == result
   claim @entries.last()
     == Entry { number: result, plan: run.plan, crew: run.crew, sheet: run.sheet }
   claim if old @entries.size < capacity { @entries[..@entries.size - 1] == old @entries }
 
-  // The best time is never lost.
+  // A full book drops just one run, which is the oldest that isn't the best.
+  claim if old @entries.size == capacity {
+    dropped = if is_best(old @entries, 0) { 1 } else { 0 }
+    @entries[..@entries.size - 1] == old @entries[..dropped] + old @entries[dropped + 1..]
+  }
+
+  // The best run is never lost, and so nor is the best time.
+  claim every at, before in old @entries {
+    if is_best(old @entries, at) { @entries.has(before) }
+  }
+
   claim every before in old @entries {
     if before.time() is some(time) {
       any kept in @entries { is_as_fast(kept, time) }
@@ -70,6 +81,13 @@ spec fn is_as_fast(entry: Entry, time: Seconds) -> Bool {
   entry.time() is some(own) and own <= time
 }
 
+// This entry has a time, no other is faster, and none before it is as fast.
+spec fn is_best(entries: [Entry], at: Int) -> Bool {
+  0 <= at < entries.size and entries[at].time() is some(time) and every index, entry in entries {
+    if entry.time() is some(other) { time < other or (time == other and at <= index) }
+  }
+}
+
 // The fastest entry whose time stands. A tie goes to the one that came first.
 pub fn best_of(entries: [Entry]) -> Entry? {
   claim (result is none) == every entry in entries { entry.time() is none }
@@ -79,15 +97,26 @@ pub fn best_of(entries: [Entry]) -> Entry? {
     }
   }
 
+  claim if result is some(best) {
+    any at, entry in entries { entry == best and is_best(entries, at) }
+  }
+
   entries[try best_index(entries)]
 }
 
 fn best_index(entries: [Entry]) -> Size? {
+  claim if result is some(at) {
+    is_best(entries, at)
+  } else {
+    every entry in entries { entry.time() is none }
+  }
+
   var best: Size? = none
   for index, entry in entries {
-    invariant if best is some(at) { at < index and entries[at].time() is not none }
-    invariant every seen in entries[..index] {
-      if seen.time() is some(time) { best is some(at) and is_as_fast(entries[at], time) }
+    invariant if best is some(at) {
+      is_best(entries[..index], at)
+    } else {
+      every seen in entries[..index] { seen.time() is none }
     }
 
     time = entry.time() else continue

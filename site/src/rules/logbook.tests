@@ -22,6 +22,39 @@ test "a full book keeps its best run and its newest ones" {
   expect book.entries.map(entry => entry.number) == [2] + List.filled_by(39, index => index + 12)
 }
 
+test "a full book keeps the old best while a new one races it, and drops it at the next run" {
+  var book = Logbook()
+  (slow, fast) = (run_of([14, 18, 22, 26]), run_of([20, 24, 28, 32]))
+  for _ in 0..40 { _ = book.record(slow) }
+  _ = book.record(fast)
+  expect book.entries[..2].map(entry => entry.number) == [1, 3]
+  _ = book.record(slow)
+  expect book.entries[..2].map(entry => entry.number) == [3, 4]
+}
+
+// A book is filled with one kind of run and then given a mixture, so that it overflows with its
+// best at the front, further back or nowhere.
+type Kind = slow | fast | short
+type Kinds = List<Kind> where it.size <= 90
+
+fn best_number(made: [Kind]) -> Int? { (try (made.find(:fast) else made.find(:slow))) + 1 }
+
+test "a book agrees with a plain list of runs" (filler: Kind, kinds: Kinds) {
+  set_time_limit(120s)
+  runs = [run_of([14, 18, 22, 26]), run_of([20, 24, 28, 32]), run_of([22, 26, 30, 56])]
+  var book = Logbook(), made = List<Kind>()
+  for kind in List.filled(38, filler) + kinds {
+    to_beat = best_number(made)
+    made.push(kind)
+    expect book.record(runs[Int(kind)]) == made.size
+    expect best_of(book.entries)?.number == best_number(made)
+
+    var kept = List.filled_by(min(made.size, 40), index => made.size - index).reversed()
+    if to_beat is some(number) and number < kept[0] { kept[0] = number }
+    expect book.entries.map(entry => entry.number) == kept
+  }
+}
+
 test "a saved book isn't read if its splits don't add up, or someone boarded who couldn't have" {
   var book = Logbook()
   _ = book.record(run_of([14, 18, 22, 26]))
