@@ -16,6 +16,10 @@ pub fn Challenge.code(self) -> Text {
 
 // Returns none unless the code is a plan whose time stands.
 pub fn accept(code: Str) -> Challenge? {
+  claim if result is some(challenge) {
+    Run(Course(challenge.track), challenge.plan).time() is not none
+  }
+
   challenge = try parse(code)
   _ = try Run(Course(challenge.track), challenge.plan).time()
   challenge

@@ -140,6 +140,12 @@ pub const seat_right = [-200, 200, -200, 200]
 
 // The balance that a boarding order gives if nobody misses.
 pub fn planned_balance(order: [Athlete; 4]) -> Balance {
+  claim every crew: Crew {
+    if follows_order(crew, order) and every place in crew.places { place is :taken(_) } {
+      is_true_balance(crew, result)
+    }
+  }
+
   balance_of([order[0].kilograms, order[1].kilograms, order[2].kilograms, order[3].kilograms])
 }
 

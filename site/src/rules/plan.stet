@@ -41,12 +41,28 @@ fn are_spaced(marks: [Mark; 4]) -> Bool {
     and marks[2] + mark_spacing <= marks[3]
 }
 
+// The rules are written out again here, so that they don't rest on the functions that test them.
+spec fn is_legal(order: [Athlete; 4], marks: [Mark; 4]) -> Bool {
+  every later in 0..4 {
+    10 <= marks[later] <= 56 and every earlier in 0..later {
+      order[earlier] != order[later] and marks[earlier] + 2 <= marks[later]
+    }
+  }
+}
+
+pub proof fn every_plan_is_legal(plan: Plan) { claim is_legal(plan.order, plan.marks) }
+
 // A timid plan, which gets everyone aboard and leaves plenty to improve.
 pub fn Plan.new() -> Plan {
   Plan { angle: 0, order: [:bruno, :ingrid, :kofi, :pip], marks: [14, 18, 22, 26] }
 }
 
 pub fn Plan.of(angle: Angle, order: [Athlete; 4], marks: [Mark; 4]) -> Plan? {
+  claim (result is not none) == is_legal(order, marks)
+  claim if result is some(plan) {
+    plan.angle == angle and plan.order == order and plan.marks == marks
+  }
+
   if not has_everyone(order) or not are_spaced(marks) { return none }
   Plan { angle, order, marks }
 }
@@ -62,7 +78,14 @@ pub fn Plan.aim(edit self, angle: Int) {
 // way.
 pub fn Plan.set_mark(edit self, seat: Seat, meters: Int) {
   claim @order == old @order and @angle == old @angle
-  claim if first_mark(seat) <= meters <= last_mark(seat) { @marks[seat] == meters }
+  claim @marks[seat] == meters.clamp(10 + 2 * seat, 50 + 2 * seat)
+
+  // Every other mark stays put if it can, and otherwise goes no further than it must.
+  claim every other in 0..seat_count {
+    nearest = @marks[seat] + 2 * (other - seat)
+    is_in_way = if other < seat { old @marks[other] > nearest } else { old @marks[other] < nearest }
+    other == seat or @marks[other] == if is_in_way { nearest } else { old @marks[other] }
+  }
 
   mark = meters.clamp(first_mark(seat), last_mark(seat))
   @marks = [
@@ -91,6 +114,7 @@ fn shunted(mark: Mark, seats_behind: Int, moved: Int) -> Int {
 // Moves an athlete to another seat, and the others close up. The marks stay with the seats.
 pub fn Plan.reseat(edit self, from: Seat, to: Seat) {
   claim @order[to] == old @order[from]
+  claim @order[..to] + @order[to + 1..] == old @order[..from] + old @order[from + 1..]
   claim @marks == old @marks and @angle == old @angle
 
   @order = [
