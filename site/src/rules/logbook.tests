@@ -1,6 +1,7 @@
 import json
 import ./course { Course }
 import ./samples { with_marks }
+import ./tracks { Track }
 
 fn run_of(marks: [plan.Mark; 4]) -> Run { Run(Course(:meadow), with_marks(marks)) }
 
@@ -71,4 +72,21 @@ test "a saved book isn't read if someone sits in a seat that the plan gave to an
   // Kofi could have made Ingrid's jump, but then he's aboard twice and she isn't aboard at all.
   saved = json.encode(book).replace(`"athlete":"ingrid"`, `"athlete":"kofi"`)
   expect json.try_decode<Logbook>(saved) is none
+}
+
+// The first version of the page saved these, with a gold run for each track, misses, a scrape and a
+// crash. If the physics or a track has changed on purpose, give the logbooks a new storage key in
+// game.stet before you make this file again. Otherwise a player's old times won't match their
+// ghosts.
+const first_books: [u8] = embed "golden/logbooks.json"
+
+test "books that players have saved are still read, and each run in them goes as it did" {
+  books = json.decode<Map<Track, Logbook>>(first_books)
+  expect Track.all.map(track => books.get(track)?.entries.size else 0) == [2, 2, 3]
+  for track, book in books {
+    for entry in book.entries {
+      again = Run(Course(track), entry.plan)
+      expect again.crew == entry.crew and again.sheet == entry.sheet
+    }
+  }
 }
