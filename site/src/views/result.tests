@@ -1,6 +1,6 @@
-import test_tabs { BrowserTab, css, wait }
+import test_tabs { BrowserTab, css, role, wait }
 import ../helpers { finish_run, load_plan, open_page, race }
-import ../rules/samples { crashing_plan, with_marks }
+import ../rules/samples { crashing_plan, golden_plan, with_marks }
 
 with test_tabs
 
@@ -30,9 +30,23 @@ test "a fast run with someone left behind wins nothing" {
   expect tab.texts(css(".call")) == ["Pip misses the sled!"]
   tab.click("Skip to the finish")
   expect verdict(tab) == ["No time", "Pip was left behind."]
+
+  // The clock alone would have been worth a medal.
+  expect (tab.texts(role(:timer))[0].to_float() else 99.0) < 23.6
+  expect tab.count(css(".medal")) == 0
   tab.click("Back to the start")
   expect tab.texts(css(".briefing p")) == ["No time stands here yet."]
   expect tab.count(css("[role=tab] .medal")) == 0
+}
+
+test "while no time stands, a run races the latest one, and isn't given a margin over it" {
+  tab = open_page()
+  race(tab, with_marks([50, 52, 54, 56]))
+  race(tab, with_marks([22, 26, 30, 56]))
+  expect not tab.is_visible("Challenge a friend")
+  race(tab, with_marks([14, 18, 22, 26]))
+  expect tab.is_visible("against run 2") and tab.is_visible("Challenge a friend")
+  expect verdict(tab) == ["Your best: 24.01", "Bronze is 0.41 away."]
 }
 
 test "a crash keeps the splits that were reached" {
@@ -41,6 +55,7 @@ test "a crash keeps the splits that were reached" {
   race(tab, crashing_plan(), track: :glacier)
   expect verdict(tab) == ["No time", "Overturned in Carousel."]
   expect tab.texts(css(".split")) == ["6.85", "10.00", "–", "–"]
+  expect tab.count(css(".void")) == 1 and tab.count(css(".medal")) == 0
 }
 
 test "a medal goes on its track's tab, but not until the run is over" {
@@ -53,6 +68,21 @@ test "a medal goes on its track's tab, but not until the run is over" {
   expect tab.count(css("[role=tab][aria-selected=true] .silver")) == 1
 }
 
+test "a medal is won against its own track's times, and stays while another track is raced" {
+  tab = open_page()
+  tab.click("Sunset Gorge")
+  race(tab, golden_plan(), track: :gorge)
+  expect verdict(tab) == ["Your best: 26.09", "That's gold. Who needs a driver?"]
+  for place in [".result", ".history", "[role=tab]"] {
+    expect tab.count(css("{place} .medal.gold")) == 1
+  }
+
+  // This is run 1 as well, and 26.09 would win nothing here.
+  tab.click("Cowbell Meadow")
+  tab.click("Push off")
+  expect tab.count(css(".medal")) == 1 and tab.count(css("[role=tab] .medal.gold")) == 1
+}
+
 test "each athlete's card shows how near the limits the last jump was" {
   tab = open_page()
   expect tab.texts(css(".suit-bruno .gauge")) == ["Reach 1.30 m", "Catches 40.5 km/h"]
@@ -60,4 +90,15 @@ test "each athlete's card shows how near the limits the last jump was" {
   expect tab.texts(css(".suit-bruno .gauge")) == ["Gap 0.51 of 1.30 m", "Sled 43.0 of 40.5 km/h"]
   expect tab.texts(css(".suit-bruno .gauge.over")) == ["Sled 43.0 of 40.5 km/h"]
   expect tab.count(css(".suit-pip .gauge.over")) == 0
+}
+
+test "a card's bar is red for a jump that's past a limit, and not for one that's right on it" {
+  tab = open_page()
+  tab.click("Sunset Gorge")
+  race(tab, golden_plan(), track: :gorge)
+  expect tab.texts(css(".suit-pip .gauge")) == ["Gap 0.60 of 0.60 m", "Sled 44.5 of 48.0 km/h"]
+  expect tab.count(css(".gauge.over")) == 0
+  tab.type("How far Pip runs", "46")
+  finish_run(tab)
+  expect tab.texts(css(".gauge.over")) == ["Gap 0.67 of 0.60 m"]
 }
