@@ -68,6 +68,8 @@ test "any plan gives a run that keeps the rules" (track: Track, choices: Choices
   run = Run(course, choices.plan())
   expect run.frames.size < most_ticks / 2 and run.latest().sled.speed == 0.0
   expect run.sheet.is_finished() == (run.crash is none)
+  expect run.end_of_race() <= run.duration()
+  if run.sheet.is_finished() { expect run.clock_at(run.duration()) == run.sheet.total }
   expect run.latest().sled.distance < track.length + 90.0
 
   var last_boarding = 0.0

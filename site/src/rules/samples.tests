@@ -14,7 +14,9 @@ pub fn with_marks(marks: [Mark; 4]) -> Plan { plan_of(0, usual_order, marks) }
 pub fn crashing_plan() -> Plan { plan_of(8, [:pip, :kofi, :ingrid, :bruno], [20, 22, 24, 26]) }
 
 // This wins gold on the gorge, and Pip's gap is exactly as wide as Pip can reach.
-pub fn golden_plan() -> Plan { plan_of(-24, [:ingrid, :bruno, :kofi, :pip], [19, 25, 34, 45]) }
+pub fn golden_plan() -> Plan {
+  plan_of(-24, [:ingrid, :bruno, :kofi, :pip], [19, 25, 34, 45])
+}
 
 // Any plan at all, made as a player would make it.
 pub data Choices { angle: Angle, moves: [(Seat, Seat); 3], marks: [Mark; 4] }

@@ -1,6 +1,11 @@
+import json
 import test_tabs { BrowserTab, css, role }
 import ../helpers { finish_run, open_page, race }
+import ../rules/course { Course }
+import ../rules/logbook { Logbook }
+import ../rules/run { Run }
 import ../rules/samples { crashing_plan, with_marks }
+import ../rules/tracks { Track }
 
 with test_tabs
 
@@ -19,6 +24,7 @@ test "runs are listed newest first, with their splits and plans, and outlast a r
   tab.reload()
   expect times(tab) == ["24.01", "3 of 4 aboard", "22.96"]
   expect tab.texts(css(".history .time.ahead")) == ["22.96"]
+  expect tab.count(css(".history .medal")) == 1 and tab.count(css(".time.ahead .silver")) == 1
   expect tab.texts(css(".reading"))[..5] == ["3", "7.18", "7.12", "5.25", "4.46"]
   expect tab.texts(css(".jump"))[4..8] == ["Bruno 22", "Ingrid 26", "Kofi 30", "Pip 56 (missed)"]
   tab.click("Time")
@@ -34,12 +40,38 @@ test "an earlier run can be watched, compared with, or planned again" {
   expect tab.is_visible("against run 1")
 
   tab.click("Watch run 1")
+  expect times(tab).size == 3
   tab.click("Skip to the finish")
   expect tab.texts(role(:timer)) == ["22.96"] and times(tab).size == 3
   expect tab.texts(css(".margin.ahead")) == ["−0.43", "−0.40", "−0.14", "−0.08"]
 
   tab.click("Use the plan of run 2")
   expect tab.texts(css(".pusher .figure")) == ["22 m", "26 m", "30 m", "56 m"]
+}
+
+test "a run that's chosen for comparing on one track isn't chosen on the next" {
+  tab = open_page()
+  finish_run(tab)
+  tab.click("Sunset Gorge")
+  finish_run(tab)
+  tab.click("Compare with run 1")
+  expect tab.attribute("Compare with run 1", "aria-pressed") == "true"
+  tab.click("Cowbell Meadow")
+  expect tab.attribute("Compare with run 1", "aria-pressed") == "false"
+}
+
+test "a new best in a full logbook races the old one, though that's the oldest run" {
+  set_time_limit(120s)
+  var book = Logbook()
+  _ = book.record(Run(Course(:meadow), with_marks([18, 22, 26, 30])))
+  slow = Run(Course(:meadow), with_marks([14, 18, 22, 26]))
+  for _ in 0..39 { _ = book.record(slow) }
+
+  tab = open_page()
+  tab.store(:local, "logbooks", json.encode(Map.of([Track.meadow], track => (track, copy book))))
+  race(tab, with_marks([22, 26, 30, 34]))
+  expect tab.is_visible("Run 41")
+  expect tab.texts(css(".result .summary")) == ["0.42 faster than run 1. Gold is 0.01 away."]
 }
 
 test "a run isn't listed until it's over, and counts once even if it's interrupted" {
@@ -76,4 +108,15 @@ test "the page still runs if its storage is damaged or full" {
   tab.type("How far Pip runs", "45")
   finish_run(tab)
   expect tab.texts(role(:timer)) == ["23.84"] and times(tab) == ["23.84"]
+}
+
+test "a saved run that breaks a rule isn't shown, and the page starts afresh" {
+  (truth, forgery) = each((`"athlete":"ingrid"`, `"athlete":"kofi"`), ("24.01", "22.01"))
+  tab = open_page()
+  finish_run(tab)
+  tab.store(:local, "logbooks", (tab.stored(:local, "logbooks") else "").replace(truth, forgery))
+  tab.reload()
+  expect tab.is_visible("No runs here yet.")
+  finish_run(tab)
+  expect tab.is_visible("Run 1") and times(tab) == ["24.01"]
 }

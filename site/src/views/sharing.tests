@@ -30,6 +30,15 @@ test "a friend who opens the link races the best run, until they put it aside" {
   expect friend.texts(css(".briefing p")) == ["Your best here is 27.13"]
 }
 
+test "a run that's chosen for comparing takes the friend's place" {
+  tab = open_page(address: "/?challenge=meadow_0_bruno-22_ingrid-26_kofi-30_pip-34")
+  finish_run(tab)
+  finish_run(tab)
+  expect tab.is_visible("against your friend")
+  tab.click("Compare with run 1")
+  expect tab.is_visible("against run 1")
+}
+
 test "a damaged link says so, and the page opens as usual" {
   tab = open_page(address: "/?challenge=gorge_0_bruno")
   expect tab.is_visible("That challenge link is damaged, so there's no friend to race.")
