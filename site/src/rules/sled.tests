@@ -42,3 +42,11 @@ test "a soft touch of the lip costs speed, and a hard one turns the sled over" {
   var hard = Sled { speed: 20.0, swing: -1.01, swing_rate: -1.5 }
   expect hard.meet_lip(ice(0.0)) == :overturned
 }
+
+test "the sled turns over if it meets either lip at 1.8 meters a second, and not at less" {
+  side = each(-1.0, 1.0)
+  (impact, contact) = each((1.799, Contact.scraped), (1.801, Contact.overturned))
+  var sled = Sled { speed: 20.0, swing: side * 1.01, swing_rate: side * impact / 2.4 }
+  expect sled.meet_lip(ice(0.0)) == contact
+  expect sled.swing == side and sled.speed < 20.0
+}
