@@ -40,6 +40,11 @@ pub type Run {
 pub fn Run.new(course: Course, plan: Plan) -> Run {
   claim result.plan == plan and result.track == course.track
 
+  // Nothing in a run goes around the claims on `race` and `jump`.
+  claim never uses Sled.slide except [Run.race]
+  claim never uses Sled.rock except [Run.jump]
+  claim never uses Crew.try_boarding except [Run.jump]
+
   var run = Run { track: course.track, plan, frames: [Frame {}], crew: Crew(), sheet: Timesheet() }
   while run.is_racing() and run.frames.size < most_ticks { run.race(course) }
   while run.latest().sled.speed > 0.0 and run.frames.size < most_ticks { run.slow_down() }
@@ -98,14 +103,12 @@ fn Run.race(edit self, course: Course) {
   claim Sled.slide.calls.size == 1
   claim before Sled.slide(_, _, load, _, _) { is_load_of(old @crew, load) }
 
-  // Only those who are still on their feet push it, and only a jump rocks it.
+  // Only those who are still on their feet push it.
   claim before pushing.push_of(athlete, _, _) {
     any seat in 0..seat_count {
       old @plan.order[seat] == athlete and old @crew.places[seat] == :empty
     }
   }
-
-  claim never uses Sled.rock except [Run.jump]
 
   // Nobody jumps before their mark or runs on past it, and the gap that's judged is the one that's
   // recorded.
