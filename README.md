@@ -29,15 +29,32 @@ These are the brief's.
 
 | Rule | Proved | Only tested |
 |-|-|-|
-| An athlete boards only if the sled is within reach and slow enough to catch. | A jump succeeds exactly when its gap and speed are both within that athlete's limits. | That the gap and the speed are measured truly, at the athlete's mark. |
-| Missing athletes add no weight. | A miss leaves the sled's weight and balance as they were, and boarding adds just that athlete's weight. | That the ride uses that weight and balance. |
-| A time stands only with all four aboard. | A run has a time exactly when all four seats are taken and all four gates are passed. Each seat is jumped for by the athlete whom the plan put there, and a plan has each athlete once. | That the page shows such a run as "No time", and gives it no medal. |
-| The splits add up exactly, in hundredths of a second. | Each split is a positive whole number of hundredths, and they add up to the time. | That the clock is read at the right instant at each gate. |
+| An athlete boards only if the sled is within reach and slow enough to catch. | Nobody jumps before their mark, or runs on past it. A jump succeeds exactly when its gap and speed are both within that athlete's limits. Both figures are rounded up, which neither lets anyone in nor keeps anyone out. | Working out the gap and the speed, and that neither is ever negative. |
+| Missing athletes add no weight. | At every step of the race, the sled slides with its own weight plus that of those aboard, and with their balance. A jump that misses leaves the sled's place and motion as they were. | What that weight and balance do to the ride, how a landing rocks the sled, and that the push is that of those who are still running. |
+| A time stands only with all four aboard. | A run, whether fresh or saved, has a time exactly when all four seats are taken and all four gates are passed. Each of the four athletes is then aboard, by a jump within their limits. A run that overturns has no time, and without a time there's no medal. | That every run ends in a finish or a crash, and that the page shows a run without a time as "No time", with no medal. |
+| The splits add up exactly, in hundredths of a second. | Each split is a positive whole number of hundredths, and they add up to the time. | That the clock is read at the right instant at each gate, and that the page shows those figures. |
 
-It's also proved that the best run is the fastest one whose time stands, and that adding a run to a
-full logbook never loses the best time. Everything else is only tested: the physics, the medals (gold
-can be won on every track), links, saving, and the page's figures, chart and picture. Tests check when
-each sound is due, but nobody has listened to them.
+These are proved too.
+
+- The best run is the fastest one whose time stands, and a tie goes to the earlier run.
+- A logbook with room drops nothing. A full one drops just one run, the oldest that isn't the best so
+  far.
+- A time wins the best medal whose target it meets, and the next medal is the least that it misses.
+- A plan has each athlete once, and its marks are in range, in order and at least 2 m apart. Moving a
+  mark shunts the others no further than it must, and moving an athlete keeps the rest in order.
+- The balance that's worked out for a boarding order is the sled's balance once all four are in.
+
+The proofs cover site/src/rules, and calls that return. They don't show that nothing panics, or that the
+page passes those functions the right values.
+
+Some things are checked as the page runs. Saved data is checked against the rules when it's read. A
+link's plan is run when it's opened, and refused unless its time stands. Each gate's reading is checked
+to be later than the last, and each athlete to jump just once.
+
+Everything else is only tested: the physics, that gold can be won on every track, writing and reading
+links, saving, choosing the run to beat, and the page's figures, chart and picture. Generated plans are
+compared, step by step, with a plain model of a run, which shares the forces on the sled with the real
+code. Tests check when each sound is due, but nobody has listened to them.
 
 These were decided here, where the brief is silent.
 
@@ -48,8 +65,10 @@ These were decided here, where the brief is silent.
   and speeds to 0.1 km/h, and the page shows the figures that were judged.
 - Touching the lip of a wall costs speed. Hitting it hard overturns the sled, which then has no time.
 - A run counts from the moment that it sets off, even if you skip it, change track or reload.
-- The browser keeps 40 runs for each track: the newest ones, and always the best. Saved data that
-  breaks a rule isn't read, and the page starts afresh.
+- The browser keeps 40 runs for each track: the newest ones, and always the best. A best that has just
+  been beaten stays until the next run, so that its ghost is there to race.
+- Saved data that breaks a rule isn't read, and the page starts afresh. A saved run isn't worked out
+  again to check it, so times that were edited by hand are believed if they still add up.
 - A link holds a plan and no time, so the friend's page works the time out for itself.
 
 ## The code
@@ -59,7 +78,8 @@ These were decided here, where the brief is silent.
 - site/src/game.stet has the page's state, site/src/views its parts, and site/src/paint all that's
   drawn on the two canvases.
 - A logbook keeps each run's plan and times, and works out its line again. So a change to the physics
-  or to a track needs a new storage key for the logbooks, and new medal times.
+  or to a track needs a new storage key for the logbooks, and new medal times. A test replays
+  seven saved runs, from site/src/rules/golden, to notice such a change.
 
 The page uses Stet's look, icons, tabs, toasts, sortable list and data table. It leaves out three
 parts that might have fitted. extra/zoomable isn't used because the chart always shows the whole track,
