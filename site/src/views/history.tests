@@ -60,18 +60,42 @@ test "a run that's chosen for comparing on one track isn't chosen on the next" {
   expect tab.attribute("Compare with run 1", "aria-pressed") == "false"
 }
 
+// Fills the meadow's logbook with slow runs, and one that's faster.
+fn fill_logbook(tab: BrowserTab, best: Int) {
+  slow = Run(Course(:meadow), with_marks([14, 18, 22, 26]))
+  fast = Run(Course(:meadow), with_marks([18, 22, 26, 30]))
+  var book = Logbook()
+  for number in 1..=40 {
+    _ = book.record(if number == best { copy fast } else { copy slow })
+  }
+
+  tab.store(:local, "logbooks", json.encode(Map.of([Track.meadow], track => (track, copy book))))
+}
+
 test "a new best in a full logbook races the old one, though that's the oldest run" {
   set_time_limit(120s)
-  var book = Logbook()
-  _ = book.record(Run(Course(:meadow), with_marks([18, 22, 26, 30])))
-  slow = Run(Course(:meadow), with_marks([14, 18, 22, 26]))
-  for _ in 0..39 { _ = book.record(slow) }
-
   tab = open_page()
-  tab.store(:local, "logbooks", json.encode(Map.of([Track.meadow], track => (track, copy book))))
+  fill_logbook(tab, 1)
   race(tab, with_marks([22, 26, 30, 34]))
   expect tab.is_visible("Run 41")
   expect tab.texts(css(".result .summary")) == ["0.42 faster than run 1. Gold is 0.01 away."]
+}
+
+test "a run in a full logbook races the one that was chosen, though that's the oldest" {
+  set_time_limit(120s)
+  tab = open_page()
+  fill_logbook(tab, 35)
+  tab.click("Run")
+  tab.click("Compare with run 1")
+  race(tab, with_marks([22, 26, 30, 34]))
+  expect tab.texts(css(".against")) == ["against run 1"]
+  expect tab.texts(css(".result .summary")) == ["1.05 faster than run 1. Gold is 0.01 away."]
+  expect tab.attribute("Compare with run 1", "aria-pressed") == "true"
+
+  // Once it's let go, it's the oldest run like any other.
+  tab.click("Compare with run 1")
+  finish_run(tab)
+  expect tab.is_visible("Watch run 3") and not tab.is_visible("Watch run 1")
 }
 
 test "a run isn't listed until it's over, and counts once even if it's interrupted" {
