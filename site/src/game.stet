@@ -149,8 +149,10 @@ pub fn adopt(take next: Plan) {
 
 pub fn push_off() {
   if @phase == :racing { return }
-  fresh = Run(@course, @plan)
-  number = @books.change(saved => saved.get_or_insert(fresh.track, Logbook()).record(fresh))
+  (fresh, chosen) = (Run(@course, @plan), copy @pinned)
+  number = @books.change(
+    saved => saved.get_or_insert(fresh.track, Logbook()).record(fresh, chosen: chosen)
+  )
   @playback = Playback { run: fresh, number, is_replay: false }
   @clock = 0.0
 }

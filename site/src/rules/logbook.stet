@@ -45,7 +45,7 @@ pub fn Logbook.new() -> Logbook { Logbook { entries: [], runs_made: 0 } }
 
 // Adds a run, and returns its number. A full book drops its oldest run, unless that's the best so
 // far. It stays even if the new run is faster, since that has yet to race its ghost.
-pub fn Logbook.record(edit self, run: Run) -> Int {
+pub fn Logbook.record(edit self, run: Run, chosen: Int? = none) -> Int {
   claim result == old @runs_made + 1 and @runs_made == result
   claim @entries.last()
     == Entry { number: result, plan: run.plan, crew: run.crew, sheet: run.sheet }
@@ -66,6 +66,11 @@ pub fn Logbook.record(edit self, run: Run) -> Int {
     if before.time() is some(time) {
       any kept in @entries { is_as_fast(kept, time) }
     }
+  }
+
+  // Nor is the run that the player has chosen to race against.
+  claim every before in old @entries {
+    if before.number == chosen { @entries.has(before) }
   }
 
   if @entries.size == capacity {
