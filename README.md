@@ -37,8 +37,8 @@ These are the brief's.
 These are proved too.
 
 - The best run is the fastest one whose time stands, and a tie goes to the earlier run.
-- A logbook with room drops nothing. A full one drops just one run, the oldest that isn't the best so
-  far.
+- A logbook with room drops nothing. A full one drops just one run, the oldest that's neither the
+  best so far nor the one that you've chosen to compare with.
 - A time wins the best medal whose target it meets, and the next medal is the least that it misses.
 - A plan has each athlete once, and its marks are in range, in order and at least 2 m apart. Moving a
   mark shunts the others no further than it must, and moving an athlete keeps the rest in order.
@@ -65,8 +65,9 @@ These were decided here, where the brief is silent.
   and speeds to 0.1 km/h, and the page shows the figures that were judged.
 - Touching the lip of a wall costs speed. Hitting it hard overturns the sled, which then has no time.
 - A run counts from the moment that it sets off, even if you skip it, change track or reload.
-- The browser keeps 40 runs for each track: the newest ones, and always the best. A best that has just
-  been beaten stays until the next run, so that its ghost is there to race.
+- The browser keeps 40 runs for each track: the newest ones, the best, and the one that you're
+  comparing with in this tab. A best that has just been beaten stays until the next run, so that its
+  ghost is there to race.
 - Saved data that breaks a rule isn't read, and the page starts afresh. A saved run isn't worked out
   again to check it, so times that were edited by hand are believed if they still add up.
 - A link holds a plan and no time, so the friend's page works the time out for itself.

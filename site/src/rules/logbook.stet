@@ -43,17 +43,24 @@ pub Logbook is Json
 
 pub fn Logbook.new() -> Logbook { Logbook { entries: [], runs_made: 0 } }
 
-// Adds a run, and returns its number. A full book drops its oldest run, unless that's the best so
-// far. It stays even if the new run is faster, since that has yet to race its ghost.
+// Adds a run, and returns its number. A full book makes room by dropping its oldest run, but spares
+// the two whose ghosts the new run may race: the best so far, and the one numbered `chosen`.
 pub fn Logbook.record(edit self, run: Run, chosen: Int? = none) -> Int {
   claim result == old @runs_made + 1 and @runs_made == result
   claim @entries.last()
     == Entry { number: result, plan: run.plan, crew: run.crew, sheet: run.sheet }
   claim if old @entries.size < capacity { @entries[..@entries.size - 1] == old @entries }
 
-  // A full book drops just one run, which is the oldest that isn't the best.
+  // A full book drops just one run, which is the oldest that isn't spared.
   claim if old @entries.size == capacity {
-    dropped = if is_best(old @entries, 0) { 1 } else { 0 }
+    dropped = if not is_spared(old @entries, 0, chosen) {
+      0
+    } else if not is_spared(old @entries, 1, chosen) {
+      1
+    } else {
+      2
+    }
+
     @entries[..@entries.size - 1] == old @entries[..dropped] + old @entries[dropped + 1..]
   }
 
@@ -74,12 +81,19 @@ pub fn Logbook.record(edit self, run: Run, chosen: Int? = none) -> Int {
   }
 
   if @entries.size == capacity {
-    _ = @entries.remove(if best_index(@entries) == 0 { 1 } else { 0 })
+    best = best_index(@entries)
+    var oldest = 0
+    while oldest == best or @entries[oldest].number == chosen { oldest += 1 }
+    _ = @entries.remove(oldest)
   }
 
   @runs_made += 1
   @entries.push(Entry { number: @runs_made, plan: run.plan, crew: run.crew, sheet: run.sheet })
   @runs_made
+}
+
+spec fn is_spared(entries: [Entry], at: Int, chosen: Int?) -> Bool {
+  is_best(entries, at) or entries[at].number == chosen
 }
 
 spec fn is_as_fast(entry: Entry, time: Seconds) -> Bool {

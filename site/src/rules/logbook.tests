@@ -33,6 +33,25 @@ test "a full book keeps the old best while a new one races it, and drops it at t
   expect book.entries[..2].map(entry => entry.number) == [3, 4]
 }
 
+test "a full book spares both its best run and the chosen one" {
+  (best, chosen, oldest_kept) = each(
+    (1, 2, [1, 2, 4]),
+    (2, 1, [1, 2, 4]),
+    (1, 1, [1, 3, 4]),
+    (9, 1, [1, 3, 4]),
+    (9, 2, [2, 3, 4]),
+  )
+
+  var book = Logbook()
+  (slow, fast) = (run_of([14, 18, 22, 26]), run_of([20, 24, 28, 32]))
+  for number in 1..=40 {
+    _ = book.record(if number == best { copy fast } else { copy slow })
+  }
+
+  _ = book.record(slow, chosen: chosen)
+  expect book.entries[..3].map(entry => entry.number) == oldest_kept
+}
+
 // A book is filled with one kind of run and then given a mixture, so that it overflows with its
 // best at the front, further back or nowhere.
 type Kind = slow | fast | short
