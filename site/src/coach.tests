@@ -30,3 +30,15 @@ test "a crash and a scrape are placed in their bends" {
   expect commentary(scraping, scraping.scrapes[0].seconds + 1.0) == "Into the lip!"
   expect commentary(scraping, scraping.scrapes[0].seconds - 0.1) is none
 }
+
+test "the swing of the sled as it's braked beyond the finish isn't blamed on the last bend" {
+  // While the clock runs, this sled swings hardest at 140 m, between Icebox and Crevasse.
+  run = Run(Course(:glacier), plan_of(-43, [:pip, :bruno, :kofi, :ingrid], [10, 16, 29, 31]))
+  expect advice(run).ends_with("The sled swung hardest after Icebox, and swinging costs speed.")
+}
+
+test "a crash on a straight isn't placed in a bend" {
+  // Carousel ends at 440 m, and this sled turns over at 472 m.
+  run = Run(Course(:glacier), plan_of(-20, [:bruno, :kofi, :ingrid, :pip], [23, 29, 33, 35]))
+  expect mishap(run) == "Overturned after Carousel"
+}
