@@ -2,6 +2,7 @@
 import ./rules/crew { Jump }
 import ./rules/plan { seat_count }
 import ./rules/run { Run }
+import ./rules/tracks { Track }
 import ./words
 
 const call_seconds = 1.6
@@ -22,7 +23,7 @@ pub fn commentary(run: Run, seconds: F64) -> Text? {
 // Why a run has no time, if it hasn't one.
 pub fn mishap(run: Run) -> Text? {
   if run.crash is some(crash) {
-    return "Overturned in {run.track.bend_near(crash.sled.distance).name}"
+    return "Overturned {whereabouts(run.track, crash.sled.distance)}"
   }
 
   names = misses(run).map(jump => Text(jump.athlete.label))
@@ -76,9 +77,11 @@ fn on_the_push(run: Run) -> Text {
 
 fn on_the_ride(run: Run) -> Text {
   if run.scrapes.first() is some(scrape) {
-    return "Hitting the lip in {run.track.bend_near(scrape.sled.distance).name} cost speed."
+    return "Hitting the lip {whereabouts(run.track, scrape.sled.distance)} cost speed."
   }
 
   wildest = run.frames.max_by(frame => frame.sled.swing_rate.abs())?.sled.distance else 0.0
-  "The sled swung hardest around {run.track.bend_near(wildest).name}, and swinging costs speed."
+  "The sled swung hardest {whereabouts(run.track, wildest)}, and swinging costs speed."
 }
+
+fn whereabouts(track: Track, distance: F64) -> Text { "in {track.bend_near(distance).name}" }

@@ -1,5 +1,6 @@
 import ./rules/course { Course }
-import ./rules/samples { crashing_plan, plan_of, with_marks }
+import ./rules/samples { Choices, crashing_plan, plan_of, with_marks }
+import ./rules/sled
 
 fn run_of(marks: [plan.Mark; 4]) -> Run { Run(Course(:meadow), with_marks(marks)) }
 
@@ -41,4 +42,36 @@ test "a crash on a straight isn't placed in a bend" {
   // Carousel ends at 440 m, and this sled turns over at 472 m.
   run = Run(Course(:glacier), plan_of(-20, [:bruno, :kofi, :ingrid, :pip], [23, 29, 33, 35]))
   expect mishap(run) == "Overturned after Carousel"
+}
+
+test "every place on a track is truly described" (track: Track) {
+  bends = track.bends()
+  for meters in 0..=track.length.to_int_clamped(0, 999) {
+    distance = F64(meters)
+    (word, some(name)) = whereabouts(track, distance).cut(' ') else panic("no bend is named")
+    at = bends.find_where(bend => bend.name == name) else panic("there's no such bend")
+    match word {
+      "before" => expect at == 0 and distance < bends[at].from
+      "in" => expect bends[at].from <= distance <= bends[at].to
+      "after" => expect bends[at].to < distance < (bends.get(at + 1)?.from else F64.infinity())
+      else => panic("that isn't a place")
+    }
+  }
+}
+
+test "the swing that's blamed is the hardest one before the finish" (
+  track: Track,
+  choices: Choices,
+) {
+  set_time_limit(120s)
+  run = Run(Course(track), plan_of(choices.angle, choices.plan().order, [13, 16, 23, 30]))
+  if not run.blows().is_empty() { return }
+
+  var hardest = sled.Sled {}
+  for frame in run.frames {
+    if frame.sled.distance > track.length { break }
+    if frame.sled.swing_rate.abs() > hardest.swing_rate.abs() { hardest = frame.sled }
+  }
+
+  expect advice(run).contains("swung hardest {whereabouts(track, hardest.distance)},")
 }
