@@ -80,8 +80,15 @@ fn on_the_ride(run: Run) -> Text {
     return "Hitting the lip {whereabouts(run.track, scrape.sled.distance)} cost speed."
   }
 
-  wildest = run.frames.max_by(frame => frame.sled.swing_rate.abs())?.sled.distance else 0.0
+  // The recording goes on while the sled is braked beyond the finish, which costs nothing.
+  timed = run.frames.filter(frame => frame.sled.distance <= run.track.length)
+  wildest = timed.max_by(frame => frame.sled.swing_rate.abs())?.sled.distance else 0.0
   "The sled swung hardest {whereabouts(run.track, wildest)}, and swinging costs speed."
 }
 
-fn whereabouts(track: Track, distance: F64) -> Text { "in {track.bend_near(distance).name}" }
+fn whereabouts(track: Track, distance: F64) -> Text {
+  bend = track.bend_near(distance)
+  if distance < bend.from { return "before {bend.name}" }
+  if distance > bend.to { return "after {bend.name}" }
+  "in {bend.name}"
+}
