@@ -1,6 +1,7 @@
 import ./rules/course { Course }
 import ./rules/samples { Choices, crashing_plan, plan_of, with_marks }
 import ./rules/sled
+import ./rules/athletes
 
 fn run_of(marks: [plan.Mark; 4]) -> Run { Run(Course(:meadow), with_marks(marks)) }
 
@@ -74,4 +75,18 @@ test "the swing that's blamed is the hardest one before the finish" (
   }
 
   expect advice(run).contains("swung hardest {whereabouts(track, hardest.distance)},")
+}
+
+test "nobody is told to run past the last mark" {
+  expect advice(run_of([12, 26, 29, 56])).starts_with("Everyone got in with ease. ")
+  pip_at_end = plan_of(0, [:kofi, :bruno, :ingrid, :pip], [10, 30, 33, 56])
+  expect advice(Run(Course(:meadow), pip_at_end)).starts_with("That was a bold start. ")
+}
+
+test "the team isn't told to run further if one more meter leaves someone behind" {
+  order: [athletes.Athlete; 4] = [:pip, :kofi, :bruno, :ingrid]
+  run = Run(Course(:gorge), plan_of(-47, order, [11, 13, 32, 49]))
+  further = Run(Course(:gorge), plan_of(-47, order, [12, 14, 33, 50]))
+  expect run.time() is not none and not further.crew.is_complete()
+  expect advice(run).starts_with("Everyone got in with ease. ")
 }
