@@ -90,3 +90,27 @@ test "the team isn't told to run further if one more meter leaves someone behind
   expect run.time() is not none and not further.crew.is_complete()
   expect advice(run).starts_with("Everyone got in with ease. ")
 }
+
+// The first three marks are early ones, so that most of these plans get everyone aboard.
+test "whoever is told to run further can, and everyone still gets in" (
+  choices: Choices,
+  last: plan.Mark,
+) {
+  set_time_limit(120s)
+  var tried = choices.plan()
+  for seat, mark in choices.marks[..3].sorted() { tried.set_mark(seat, 5 + mark / 2) }
+  tried.set_mark(3, last)
+  said = advice(Run(Course(:meadow), tried))
+
+  var marks = copy tried.marks
+  for seat, athlete in tried.order {
+    if said.contains("all run further") or said.contains("{athlete.label} could run further") {
+      expect marks[seat] < 56
+      marks[seat] += 1
+    }
+  }
+
+  if marks != tried.marks {
+    expect Run(Course(:meadow), plan_of(tried.angle, tried.order, marks)).crew.is_complete()
+  }
+}
