@@ -144,3 +144,16 @@ test "a saved run that breaks a rule isn't shown, and the page starts afresh" {
   finish_run(tab)
   expect tab.is_visible("Run 1") and times(tab) == ["24.01"]
 }
+
+test "the player is told when one damaged run empties the logbooks" {
+  warning = "Your saved runs couldn't be read, so the logbooks start afresh."
+  tab = open_page()
+  finish_run(tab)
+  tab.reload()
+  expect not tab.is_visible(warning)
+
+  damaged = (tab.stored(:local, "logbooks") else "").replace("24.01", "24.02")
+  tab.store(:local, "logbooks", damaged)
+  tab.reload()
+  expect tab.is_visible(warning)
+}
