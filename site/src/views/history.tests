@@ -157,3 +157,24 @@ test "the player is told when one damaged run empties the logbooks" {
   tab.reload()
   expect tab.is_visible(warning)
 }
+
+test "saved work that can't be read is never set aside in silence, and a copy of it is kept" {
+  set_time_limit(120s)
+  (key, work) = each(("logbooks", "runs"), ("plans", "plans"))
+  is_reloaded = each(false, true)
+  tab = open_page()
+  tab.type("Opening angle", "5")
+  finish_run(tab)
+  expect tab.count(css(".toast")) == 0
+
+  // A later version of the page could save this, in another tab.
+  unknown = (tab.stored(:local, key) else "").replace("meadow", "volcano")
+  tab.store(:local, key, unknown)
+  if is_reloaded { tab.reload() }
+  expect tab.count(css(".toast")) == 1
+  expect tab.has_text(css(".toast"), "Your saved {work} couldn't be read")
+
+  tab.type("Opening angle", "6")
+  finish_run(tab)
+  expect tab.stored(:local, "{key}.unread") == unknown
+}
