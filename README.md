@@ -68,8 +68,8 @@ These were decided here, where the brief is silent.
 - The browser keeps 40 runs for each track: the newest ones, the best, and the one that you're
   comparing with in this tab. A best that has just been beaten stays until the next run, so that its
   ghost is there to race.
-- Saved data that breaks a rule isn't read, and the page starts afresh. A saved run isn't worked out
-  again to check it, so times that were edited by hand are believed if they still add up.
+- Saved data that breaks a rule isn't read, and the page says so and starts afresh. A saved run isn't
+  worked out again to check it, so times that were edited by hand are believed if they still add up.
 - A link holds a plan and no time, so the friend's page works the time out for itself.
 
 ## The code

@@ -92,6 +92,21 @@ task warn_of_damaged_link {
   }
 }
 
+task warn_of_unreadable_runs {
+  run while @books.is_unreadable
+
+  warn_of_loss("Your saved runs couldn't be read, so the logbooks start afresh.")
+}
+
+task warn_of_unreadable_plans {
+  run while @plans.is_unreadable
+
+  warn_of_loss("Your saved plans couldn't be read, so they start afresh.")
+}
+
+// This stays until it's dismissed, since it may come while the player is in another tab.
+fn warn_of_loss(message: Str) { toasts.show(message, kind: :warning, duration: 0s) }
+
 task play {
   run while @is_moving
 

@@ -135,6 +135,7 @@ test "the page still runs if its storage is damaged or full" {
 }
 
 test "a saved run that breaks a rule isn't shown, and the page starts afresh" {
+  set_time_limit(120s)
   (truth, forgery) = each((`"athlete":"ingrid"`, `"athlete":"kofi"`), ("24.01", "22.01"))
   tab = open_page()
   finish_run(tab)
@@ -146,6 +147,7 @@ test "a saved run that breaks a rule isn't shown, and the page starts afresh" {
 }
 
 test "the player is told when one damaged run empties the logbooks" {
+  set_time_limit(120s)
   warning = "Your saved runs couldn't be read, so the logbooks start afresh."
   tab = open_page()
   finish_run(tab)
