@@ -44,6 +44,7 @@ pub fn Run.new(course: Course, plan: Plan) -> Run {
   claim never uses Sled.slide except [Run.race]
   claim never uses Sled.rock except [Run.jump]
   claim never uses Crew.try_boarding except [Run.jump]
+  claim never uses Timesheet.pass_gate except [Run.race]
 
   var run = Run { track: course.track, plan, frames: [Frame {}], crew: Crew(), sheet: Timesheet() }
   while run.is_racing() and run.frames.size < most_ticks { run.race(course) }
@@ -120,6 +121,25 @@ fn Run.race(edit self, course: Course) {
   }
 
   claim every Run.jump(_, seat, gap, _) returned _ { identical(gap, @latest().gaps[seat]) }
+
+  // It's also judged at the speed that the sled has just slid at.
+  claim before Run.jump(_, _, _, sled) {
+    last Sled.slide(slid, _, _, _, _) returned _ and identical(sled.speed, slid.speed)
+  }
+
+  // The race ends in a crash exactly when the lip turns the sled over.
+  claim Sled.meet_lip.calls.size == 1
+  claim every Sled.meet_lip(_, _) returned contact {
+    (contact == :overturned) == (@crash is not none)
+  }
+
+  // A sled that's upright gets its next split exactly when it's no longer short of that gate.
+  spec passed = old @sheet.splits.size
+  claim if @crash is not none or @latest().sled.distance < @track.gates()[passed] {
+    @sheet.splits.size == passed
+  } else {
+    @sheet.splits.size == passed + 1
+  }
 
   before = @latest()
   var sled = before.sled, gaps = before.gaps, push = 0.0
