@@ -11,6 +11,27 @@ one has only been tried in Chromium.
     stet test           # runs the tests, which need Node 22.15 or later and Chromium
     stet release        # writes the site to site/dist
 
+## Open questions for the owner
+
+The brief doesn't settle these. Each says what the page does today.
+
+1. **Should one damaged run cost just that run?** If any saved run can't be read, all three logbooks
+   start afresh, with a warning. The old text is kept in the browser as `logbooks.unread`, but the page
+   can't bring it back. It could keep the runs that it can read. Only a hand edit or another version
+   of the page causes this.
+2. **Should saved runs be checked by running them again?** They aren't, so a time that's edited by hand
+   is believed if it still adds up: it wins medals, though its replay and its link show the true time.
+   An edited gap can be negative, and a run count edited to 2^56 makes Push off fail on that track.
+   Running them again would catch false times and gaps, but would throw out honest runs if a browser's
+   arithmetic ever differed.
+3. **Does a gate count if the sled overturns as it passes?** If both come in the same fiftieth of a
+   second, the crash wins and that split is lost, even at the finish. The page could work out which
+   came first, which would change some saved runs. A search of a million plans met this only in runs
+   that were already an athlete short.
+4. **Should an athlete push a sled that's out of reach?** The push fades out at twice their reach. It
+   could stop at their reach. That would change only runs that have no time.
+5. **Should Use plan have an undo?** It replaces the plan in hand, which is lost if it was never run.
+
 ## How to play
 
 1. Set the **opening angle**. A groove holds the sled to it for the first 12 m.
@@ -29,9 +50,9 @@ These are the brief's.
 
 | Rule | Proved | Only tested |
 |-|-|-|
-| An athlete boards only if the sled is within reach and slow enough to catch. | Nobody jumps before their mark, or runs on past it. A jump succeeds exactly when its gap and speed are both within that athlete's limits. Both figures are rounded up, which neither lets anyone in nor keeps anyone out. | Working out the gap and the speed, and that neither is ever negative. |
+| An athlete boards only if the sled is within reach and slow enough to catch. | Each athlete jumps in the fiftieth of a second in which they reach their mark. A jump succeeds exactly when their gap and the sled's speed at that moment are both within their limits. Both figures are rounded up, which neither lets anyone in nor keeps anyone out. | How the gap and the speed build up, and that neither is ever negative. |
 | Missing athletes add no weight. | At every step of the race, the sled slides with its own weight plus that of those aboard, and with their balance. A jump that misses leaves the sled's place and motion as they were. | What that weight and balance do to the ride, how a landing rocks the sled, and that the push is that of those who are still running. |
-| A time stands only with all four aboard. | A run, whether fresh or saved, has a time exactly when all four seats are taken and all four gates are passed. Each of the four athletes is then aboard, by a jump within their limits. A run that overturns has no time, and without a time there's no medal. | That every run ends in a finish or a crash, and that the page shows a run without a time as "No time", with no medal. |
+| A time stands only with all four aboard. | A run has a time exactly when all four seats are taken and it has all four splits. Each of the four athletes is then aboard, by a jump within their limits. A sled gets a split exactly when it reaches that gate upright. A run that overturns has no time, and without a time there's no medal. | Where the gates stand, how hard a blow overturns the sled, that every run ends in a finish or a crash, and that the page shows a run without a time as "No time", with no medal. |
 | The splits add up exactly, in hundredths of a second. | Each split is a positive whole number of hundredths, and they add up to the time. | That the clock is read at the right instant at each gate, and that the page shows those figures. |
 
 These are proved too.
@@ -45,16 +66,17 @@ These are proved too.
 - The balance that's worked out for a boarding order is the sled's balance once all four are in.
 
 The proofs cover site/src/rules, and calls that return. They don't show that nothing panics, or that the
-page passes those functions the right values.
+page passes those functions the right values. For a saved run, they hold of the jumps and splits that
+were saved, and don't show that its plan really gives those.
 
 Some things are checked as the page runs. Saved data is checked against the rules when it's read. A
 link's plan is run when it's opened, and refused unless its time stands. Each gate's reading is checked
 to be later than the last, and each athlete to jump just once.
 
 Everything else is only tested: the physics, that gold can be won on every track, writing and reading
-links, saving, choosing the run to beat, and the page's figures, chart and picture. Generated plans are
-compared, step by step, with a plain model of a run, which shares the forces on the sled with the real
-code. Tests check when each sound is due, but nobody has listened to them.
+links, saving, choosing the run to beat, the coach's advice, and the page's figures, chart and picture.
+Generated plans are compared, step by step, with a plain model of a run, which shares the forces on the
+sled with the real code. Tests check when each sound is due, but nobody has listened to them.
 
 These were decided here, where the brief is silent.
 
@@ -68,8 +90,8 @@ These were decided here, where the brief is silent.
 - The browser keeps 40 runs for each track: the newest ones, the best, and the one that you're
   comparing with in this tab. A best that has just been beaten stays until the next run, so that its
   ghost is there to race.
-- Saved data that breaks a rule isn't read, and the page says so and starts afresh. A saved run isn't
-  worked out again to check it, so times that were edited by hand are believed if they still add up.
+- Saved data that breaks a rule isn't read, and the page says so and starts afresh.
+- The coach says to run further only if one more meter is allowed and still gets everyone aboard.
 - A link holds a plan and no time, so the friend's page works the time out for itself.
 
 ## The code
