@@ -11,27 +11,6 @@ one has only been tried in Chromium.
     stet test           # runs the tests, which need Node 22.15 or later and Chromium
     stet release        # writes the site to site/dist
 
-## Open questions for the owner
-
-The brief doesn't settle these. Each says what the page does today.
-
-1. **Should one damaged run cost just that run?** If any saved run can't be read, all three logbooks
-   start afresh, with a warning. The old text is kept in the browser as `logbooks.unread`, but the page
-   can't bring it back. It could keep the runs that it can read. Only a hand edit or another version
-   of the page causes this.
-2. **Should saved runs be checked by running them again?** They aren't, so a time that's edited by hand
-   is believed if it still adds up: it wins medals, though its replay and its link show the true time.
-   An edited gap can be negative, and a run count edited to 2^56 makes Push off fail on that track.
-   Running them again would catch false times and gaps, but would throw out honest runs if a browser's
-   arithmetic ever differed.
-3. **Does a gate count if the sled overturns as it passes?** If both come in the same fiftieth of a
-   second, the crash wins and that split is lost, even at the finish. The page could work out which
-   came first, which would change some saved runs. A search of a million plans met this only in runs
-   that were already an athlete short.
-4. **Should an athlete push a sled that's out of reach?** The push fades out at twice their reach. It
-   could stop at their reach. That would change only runs that have no time.
-5. **Should Use plan have an undo?** It replaces the plan in hand, which is lost if it was never run.
-
 ## How to play
 
 1. Set the **opening angle**. A groove holds the sled to it for the first 12 m.
@@ -43,6 +22,34 @@ The brief doesn't settle these. Each says what the page does today.
 
 Each of the three tracks has medal times and a logbook, from which you can watch a run again, compare
 with it, or take up its plan. **Challenge a friend** copies a link to your best run.
+
+## The Cup
+
+All of the above is practice. **The Cup** is six heats against five rival teams: two on Cowbell Meadow,
+two on Sunset Gorge and two on Aurora Glacier. Each heat uses the plan in hand for its track. Between
+heats you can change that plan, or leave to practice and come back.
+
+- **A heat counts from the moment that it sets off.** One with no time puts the team out, and the rivals
+  finish without us.
+- **Athletes tire.** Everyone starts fresh, and after each heat gains a point for each meter of their
+  mark beyond 20. After heats 2 and 4, once those are added, the points are halved, rounding down. Each
+  point takes 0.1 km/h off the speed that they run at, and off the speed that they can catch.
+- **The rivals** have our athletes' figures and fixed plans, and tire and go out as we do. Our ghost,
+  splits and line are compared with Alpine Express's in the same heat.
+- **The standings** show a heat once ours is over. The lowest total leads, and equal totals share a
+  place. Teams that are out come last, latest exit first, with no place or total. Final places 1 to 3
+  win gold, silver and bronze.
+- **The page keeps** the Cup, whose heats can be watched again, and the lowest six-heat total with its
+  medal. You can start a new Cup at any time, and are asked first if one is under way.
+- **Practice always has fresh athletes.** Heats never enter a logbook, win a track's medal or become a
+  challenge link.
+
+These must always hold.
+
+- A team's total is exactly the sum of its heats, in hundredths, and stands only if all four were aboard
+  in every one.
+- Each heat is run once. No skip, reload or second tab can undo it or run it again.
+- In a heat, nobody boards beyond their tired limits, and tiredness never touches practice.
 
 ## The rules
 
@@ -91,8 +98,19 @@ These were decided here, where the brief is silent.
   comparing with in this tab. A best that has just been beaten stays until the next run, so that its
   ghost is there to race.
 - Saved data that breaks a rule isn't read, and the page says so and starts afresh.
-- The coach says to run further only if one more meter is allowed and still gets everyone aboard.
+- The coach says to run further only if one more meter is allowed and gives a faster time.
+- The scoreboard says so when the run that it compares with had no time.
 - A link holds a plan and no time, so the friend's page works the time out for itself.
+
+The owner has settled these.
+
+- If any saved run can't be read, all three logbooks start afresh, with a warning. The old text is kept
+  in the browser as `logbooks.unread`, but the page can't bring it back.
+- Saved runs aren't checked by running them again, so a time that's edited by hand is believed if it
+  still adds up. An edited gap can be negative, and a run count edited to 2^56 makes Push off fail.
+- If the sled overturns in the same fiftieth of a second as it passes a gate, that split is lost.
+- An athlete's push fades out at twice their reach, so they can push a sled that they can't board.
+- Use plan has no undo.
 
 ## The code
 
