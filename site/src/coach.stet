@@ -62,23 +62,25 @@ fn was_easy(jump: Jump) -> Bool {
   jump.athlete.catch_speed - jump.speed >= 15 and jump.gap * 2 <= jump.athlete.reach
 }
 
-// Whether everyone still gets in if this seat and those behind it each run one more meter.
-fn can_run_further(run: Run, first: Seat) -> Bool {
+// Whether the time is faster if this seat and those behind it each run one more meter.
+fn is_further_faster(run: Run, first: Seat) -> Bool {
   if run.plan.marks[seat_count - 1] == latest_mark { return false }
   var further = copy run.plan
   for seat in first..seat_count { further.set_mark(seat, run.plan.marks[seat] + 1) }
-  Run(Course(run.track), further).crew.is_complete()
+  (some(before), some(after)) =
+    (run.time(), Run(Course(run.track), further).time()) else return false
+  after < before
 }
 
 // Only the last athlete can run further without making the sled harder for another to catch.
 fn on_the_push(run: Run) -> Text {
   jumps = run.crew.places.filter_map(place => place.jump())
   if jumps.all(was_easy) {
-    if not can_run_further(run, 0) { return "Everyone got in with ease." }
+    if not is_further_faster(run, 0) { return "Everyone got in with ease." }
     return "Everyone got in with ease, so they can all run further."
   }
 
-  if jumps.last() is some(jump) and was_easy(jump) and can_run_further(run, seat_count - 1) {
+  if jumps.last() is some(jump) and was_easy(jump) and is_further_faster(run, seat_count - 1) {
     return "{jump.athlete.label} could run further."
   }
 

@@ -20,7 +20,7 @@ test "a miss is explained by the limit that was broken" {
 
 test "the coach only asks for later jumps where there was room" {
   expect advice(run_of([14, 18, 22, 26])).starts_with("Everyone got in with ease")
-  expect advice(run_of([22, 26, 30, 32])).starts_with("Pip could run further.")
+  expect advice(run_of([18, 26, 32, 34])).starts_with("Pip could run further.")
   expect advice(run_of([18, 26, 37, 43])).starts_with("That was a bold start.")
 }
 
@@ -91,8 +91,14 @@ test "the team isn't told to run further if one more meter leaves someone behind
   expect advice(run).starts_with("Everyone got in with ease. ")
 }
 
+test "nobody is told to run further if one more meter is slower, or no faster" {
+  expect [32, 33, 34, 35].map(last => run_of([22, 26, 30, last]).time())
+    == [22.96, 22.96, 22.96, 22.97]
+  expect advice(run_of([22, 26, 30, each(32, 34)])).starts_with("That was a bold start. ")
+}
+
 // The first three marks are early ones, so that most of these plans get everyone aboard.
-test "whoever is told to run further can, and everyone still gets in" (
+test "whoever is told to run further can, and gets a faster time by it" (
   choices: Choices,
   last: plan.Mark,
 ) {
@@ -100,7 +106,8 @@ test "whoever is told to run further can, and everyone still gets in" (
   var tried = choices.plan()
   for seat, mark in choices.marks[..3].sorted() { tried.set_mark(seat, 5 + mark / 2) }
   tried.set_mark(3, last)
-  said = advice(Run(Course(:meadow), tried))
+  run = Run(Course(:meadow), tried)
+  said = advice(run)
 
   var marks = copy tried.marks
   for seat, athlete in tried.order {
@@ -111,6 +118,7 @@ test "whoever is told to run further can, and everyone still gets in" (
   }
 
   if marks != tried.marks {
-    expect Run(Course(:meadow), plan_of(tried.angle, tried.order, marks)).crew.is_complete()
+    further = Run(Course(:meadow), plan_of(tried.angle, tried.order, marks))
+    expect further.time() is some(after) and run.time() is some(before) and after < before
   }
 }
