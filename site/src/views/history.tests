@@ -35,7 +35,7 @@ test "an earlier run can be watched, compared with, or planned again" {
   set_time_limit(120s)
   tab = after_three_runs()
   tab.click("Compare with run 2")
-  expect tab.is_visible("against run 2")
+  expect tab.is_visible("against run 2, which had no time")
   tab.click("Compare with run 2")
   expect tab.is_visible("against run 1")
 

@@ -45,7 +45,7 @@ test "while no time stands, a run races the latest one, and isn't given a margin
   race(tab, with_marks([22, 26, 30, 56]))
   expect not tab.is_visible("Challenge a friend")
   race(tab, with_marks([14, 18, 22, 26]))
-  expect tab.is_visible("against run 2") and tab.is_visible("Challenge a friend")
+  expect tab.is_visible("against run 2, which had no time") and tab.is_visible("Challenge a friend")
   expect verdict(tab) == ["Your best: 24.01", "Bronze is 0.41 away."]
 }
 

@@ -21,7 +21,12 @@ pub view Scoreboard() {
         </li>
       }
     </ol>
-    if game.rival is some(rival) { <small class="against">"against {rival.name}"</small> }
+    if game.rival is some(rival) {
+      <small class="against">
+        "against {rival.name}"
+        if rival.run.time() is none { ", which had no time" }
+      </small>
+    }
   </div>
 }
 
