@@ -1,6 +1,7 @@
 .planner {
   display: grid;
   grid-area: 1 / 2 / 3 / 3;
+  grid-template-columns: minmax(0, 1fr);
   gap: clamp(14px, 10dvh - 62px, 36px);
   align-content: start;
   padding: 14px;
@@ -36,4 +37,11 @@ circle { fill: var(--suit); stroke: var(--night); stroke-width: 1.5 }
 @media (max-width: 900px) {
   .planner { grid-area: auto }
   header { flex-wrap: wrap; row-gap: 0 }
+}
+
+@media (max-width: 370px) {
+  .planner { padding-inline: 8px }
+  .crew :global(li) { gap: 0; padding-right: 8px }
+  .limits { gap: 8px }
+  .gauge { font-size: 0.74rem; white-space: normal }
 }

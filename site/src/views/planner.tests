@@ -1,4 +1,5 @@
 import test_tabs { BrowserTab, css, open_tab }
+import ../helpers { finish_run }
 
 with test_tabs
 
@@ -45,4 +46,14 @@ test "each track keeps its own plan, through a reload" {
   tab.reload()
   tab.click("Cowbell Meadow")
   expect tab.texts(css("#angle")) == ["1.5° left"]
+}
+
+test "the planner stays inside its card on a narrow phone" {
+  tab = open_tab("/")
+  tab.resize(each(320, 375), 640)
+  tab.type("How far Bruno runs", "40")
+  finish_run(tab)
+  for part in ["html", ".planner", ".pusher", ".gauge"] {
+    expect not tab.overflows_horizontally(css(part))
+  }
 }

@@ -17,6 +17,10 @@ h2 { display: flex; gap: 8px; align-items: center; font-size: 1.35rem; font-styl
 
 @keyframes rise { from { opacity: 0; translate: 0 16px } }
 
+@media (max-width: 1259px) {
+  .briefing, .result { max-width: none; background: none }
+}
+
 @media (max-width: 640px) {
-  .briefing, .result { max-width: none; padding-bottom: 0; background: none }
+  .briefing, .result { padding-bottom: 0 }
 }

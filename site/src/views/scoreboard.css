@@ -12,7 +12,7 @@ ol li { display: grid; grid-template-columns: 3.6em 3em auto; margin: 0; text-al
 ol li > :first-child { color: var(--faint); text-align: left }
 .split { font-weight: 700 }
 .margin { width: 3.8em }
-.against { display: block; text-align: right }
+.against { display: block; contain: inline-size; text-align: right }
 
 ul { display: flex; gap: 5px; justify-content: end; margin-top: 6px }
 

@@ -1,4 +1,4 @@
-.stage { position: relative; min-height: clamp(400px, 100dvh - 290px, 680px); overflow: hidden; border-radius: 14px }
+.stage { position: relative; min-height: clamp(450px, 100dvh - 290px, 680px); overflow: hidden; border-radius: 14px }
 canvas { position: absolute; width: 100%; height: 100% }
 
 footer { position: absolute; inset: auto 14px 14px; display: flex; gap: 10px; align-items: end; justify-content: space-between }
@@ -20,13 +20,20 @@ footer { position: absolute; inset: auto 14px 14px; display: flex; gap: 10px; al
 
 @keyframes pop { from { opacity: 0; scale: 0.7 } }
 
-/* On a phone the cards go under the picture. The picture gives way to them, so that the sliders
-   below don't move while one is being dragged. */
-@media (max-width: 640px) {
-  .stage { display: flex; flex-direction: column; height: 540px; min-height: 0; background: var(--panel) }
+/* Where there's no room beside the sled, the cards go under the picture. The picture gives way to
+   them, so that the sliders below don't move while one is being dragged. */
+@media (max-width: 1259px) {
+  .stage { display: flex; flex-direction: column; height: clamp(540px, 100dvh - 290px, 680px); background: var(--panel) }
   canvas { position: static; flex: 1; height: 0 }
-  footer { position: static; flex-direction: column; gap: 0; align-items: stretch }
-  .buttons { flex-wrap: nowrap; padding: 10px }
-  .buttons button { flex: 1; height: 46px }
-  .call { position: absolute; bottom: 76px; left: 10px; font-size: 1.05rem }
+  footer { position: static; gap: 0 }
+  .buttons { flex-direction: column; align-items: stretch; padding: 10px }
+  .call { margin: 10px }
+}
+
+@media (max-width: 640px) {
+  .stage { height: 540px; min-height: 0 }
+  footer { flex-direction: column; align-items: stretch }
+  .buttons { flex-flow: row nowrap }
+  .buttons button { flex: 1; height: 46px; padding-inline: 10px }
+  .call { position: absolute; bottom: 66px; font-size: 1.05rem }
 }

@@ -1,4 +1,4 @@
-import test_tabs { BrowserTab, TestColor, css, role, wait }
+import test_tabs { BoundingBox, BrowserTab, TestColor, css, role, wait }
 import ../helpers { load_plan, open_page, race }
 import ../paint/bobsled
 import ../paint/camera
@@ -86,4 +86,28 @@ test "a run waits while its tab is hidden" {
   tab.show()
   wait(1s)
   expect 0.0 < (tab.texts(role(:timer))[0].to_float() else 0.0) < 1.6
+}
+
+test "the result covers neither the sled nor the scoreboard, in a window of any size" {
+  set_time_limit(120s)
+  tab = open_page()
+  race(tab, with_marks([22, 26, 30, 56]))
+  race(tab, Plan())
+  wait(5s)
+  for (width, height) in [
+    (320, 568), (641, 600), (900, 600), (901, 600), (1260, 600), (1600, 900),
+  ] {
+    tab.resize(width, height)
+    (card, picture) = (tab.bounding_box(css(".result")), tab.bounding_box(css("#scene")))
+
+    // The camera keeps the sled in the middle of the picture's lower half.
+    sled = BoundingBox {
+      x: picture.x + picture.width / 2.0 - 60.0,
+      y: picture.y + picture.height / 2.0,
+      width: 120.0,
+      height: picture.height / 2.0 - 1.0,
+    }
+
+    expect not card.overlaps(sled) and not card.overlaps(tab.bounding_box(css(".scoreboard")))
+  }
 }
