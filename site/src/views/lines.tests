@@ -1,8 +1,9 @@
 import test_tabs { BrowserTab, TestColor, css, role, wait }
 import ../helpers { load_plan, open_page, race }
+import ../paint/figures { suit_color }
 import ../rules/course { Course }
 import ../rules/plan { Plan }
-import ../rules/samples { plan_of, usual_order }
+import ../rules/samples { plan_of, usual_order, with_marks }
 
 with test_tabs
 
@@ -69,4 +70,20 @@ test "other runs are drawn faintly" {
   race(tab, aimed(-50))
   expect tab.texts(css(".lines li")) == ["run 3", "run 1", "others"]
   expect 60 < color_on_chart(tab, 10.0, 0.36).r < 130
+}
+
+test "each jump's dot shows in full, even for the closest marks on a phone" {
+  (tab, plan) = (open_page(), with_marks([20, 22, 24, 26]))
+  tab.click("Aurora Glacier")
+  race(tab, plan, track: :glacier)
+  tab.resize(320, 640)
+  wait(1s)
+  width = tab.bounding_box(css("#lines")).width
+  for seat, athlete in plan.order {
+    (x, y) = (F64(plan.marks[seat]) / 600.0 * width, 5.0 + 10.0 * F64(seat))
+    for (right, down) in [(-2.0, 0.0), (2.0, 0.0), (0.0, -3.0), (0.0, 2.0)] {
+      seen = tab.color_at(css("#lines"), x + right, y + down)
+      expect "rgb({seen.r} {seen.g} {seen.b})" == suit_color(athlete).css()
+    }
+  }
 }
