@@ -180,3 +180,12 @@ test "saved work that can't be read is never set aside in silence, and a copy of
   finish_run(tab)
   expect tab.stored(:local, "{key}.unread") == unknown
 }
+
+test "a run takes a few lines on a phone, and loses none of its figures" {
+  set_time_limit(120s)
+  tab = after_three_runs()
+  tab.resize(each(320, 390), 640)
+  for card in tab.bounding_boxes(css(".history tbody tr")) { expect card.height < 130.0 }
+  expect tab.texts(css(".reading"))[..5] == ["3", "7.18", "7.12", "5.25", "4.46"]
+  expect not tab.overflows_horizontally(css(".history tbody tr"))
+}
