@@ -3,6 +3,7 @@ import ./rules/course { Course }
 import ./rules/crew { Jump }
 import ./rules/plan { Seat, latest_mark, seat_count }
 import ./rules/run { Run }
+import ./rules/tiredness { Tiredness }
 import ./rules/tracks { Track }
 import ./words
 
@@ -35,7 +36,10 @@ pub fn mishap(run: Run) -> Text? {
 }
 
 pub fn advice(run: Run) -> Text {
-  if misses(run).first() is some(jump) { return "{why_missed(jump)} Try an earlier mark." }
+  if misses(run).first() is some(jump) {
+    return "{why_missed(jump, run.crew.tiredness)} Try an earlier mark."
+  }
+
   if run.crash is not none {
     return "It swung too hard. Try another angle, or more weight in the nose."
   }
@@ -47,10 +51,10 @@ fn misses(run: Run) -> List<Jump> {
   run.crew.places.filter_map(place => if place is :missed(jump) { some(jump) } else { none })
 }
 
-fn why_missed(jump: Jump) -> Text {
+fn why_missed(jump: Jump, legs: Tiredness) -> Text {
   athlete = jump.athlete
-  if not jump.is_slow_enough() {
-    limit = words.speed(athlete.catch_speed)
+  if not jump.is_slow_enough(legs) {
+    limit = words.speed(legs.catch_speed(athlete))
     return "The sled was doing {words.speed(jump.speed)} km/h, and {athlete.label} can catch {limit}."
   }
 
@@ -58,8 +62,8 @@ fn why_missed(jump: Jump) -> Text {
   "The sled was {words.meters(jump.gap)} m away, and {athlete.label} can reach {limit}."
 }
 
-fn was_easy(jump: Jump) -> Bool {
-  jump.athlete.catch_speed - jump.speed >= 15 and jump.gap * 2 <= jump.athlete.reach
+fn was_easy(jump: Jump, legs: Tiredness) -> Bool {
+  legs.catch_speed(jump.athlete) - jump.speed >= 15 and jump.gap * 2 <= jump.athlete.reach
 }
 
 // Whether the time is faster if this seat and those behind it each run one more meter.
@@ -67,20 +71,22 @@ fn is_further_faster(run: Run, first: Seat) -> Bool {
   if run.plan.marks[seat_count - 1] == latest_mark { return false }
   var further = copy run.plan
   for seat in first..seat_count { further.set_mark(seat, run.plan.marks[seat] + 1) }
-  (some(before), some(after)) =
-    (run.time(), Run(Course(run.track), further).time()) else return false
+  tried = Run(Course(run.track), further, legs: run.crew.tiredness)
+  (some(before), some(after)) = (run.time(), tried.time()) else return false
   after < before
 }
 
 // Only the last athlete can run further without making the sled harder for another to catch.
 fn on_the_push(run: Run) -> Text {
-  jumps = run.crew.places.filter_map(place => place.jump())
-  if jumps.all(was_easy) {
+  (jumps, legs) = (run.crew.places.filter_map(place => place.jump()), run.crew.tiredness)
+  if jumps.all(jump => was_easy(jump, legs)) {
     if not is_further_faster(run, 0) { return "Everyone got in with ease." }
     return "Everyone got in with ease, so they can all run further."
   }
 
-  if jumps.last() is some(jump) and was_easy(jump) and is_further_faster(run, seat_count - 1) {
+  if jumps.last() is some(jump)
+      and was_easy(jump, legs)
+      and is_further_faster(run, seat_count - 1) {
     return "{jump.athlete.label} could run further."
   }
 

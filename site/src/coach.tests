@@ -18,6 +18,18 @@ test "a miss is explained by the limit that was broken" {
   expect advice(run_of([20, 36, 38, 40])).contains("m away, and Ingrid can reach 0.90.")
 }
 
+test "the coach goes by the tired limits that were judged" {
+  legs = Tiredness { bruno: 2, ingrid: 6, kofi: 10, pip: 14 }
+  expect advice(Run(Course(:meadow), with_marks([22, 26, 30, 34]), legs: legs))
+    == "The sled was doing 42.4 km/h, and Kofi can catch 42.0. Try an earlier mark."
+
+  // Bruno's jump is an easy one until he's tired.
+  plan = with_marks([20, 22, 24, 26])
+  expect advice(Run(Course(:meadow), plan)).starts_with("Everyone got in with ease")
+  weary = Run(Course(:meadow), plan, legs: Tiredness { ..legs, bruno: 15 })
+  expect weary.time() is not none and not advice(weary).contains("with ease")
+}
+
 test "the coach only asks for later jumps where there was room" {
   expect advice(run_of([14, 18, 22, 26])).starts_with("Everyone got in with ease")
   expect advice(run_of([18, 26, 32, 34])).starts_with("Pip could run further.")

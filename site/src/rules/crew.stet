@@ -2,6 +2,7 @@
 import json { Json }
 import ./athletes { Athlete, Centimeters, Speed }
 import ./plan { Seat, seat_count }
+import ./tiredness { Tiredness, fresh }
 
 pub const empty_sled_kilograms = 210
 
@@ -10,7 +11,8 @@ pub data Jump { athlete: Athlete, gap: Centimeters, speed: Speed }
 pub Jump is Json
 
 pub fn Jump.is_within_reach(self) -> Bool { @gap <= @athlete.reach }
-pub fn Jump.is_slow_enough(self) -> Bool { @speed <= @athlete.catch_speed }
+
+pub fn Jump.is_slow_enough(self, legs: Tiredness) -> Bool { @speed <= legs.catch_speed(@athlete) }
 
 pub type Place = empty | taken(Jump) | missed(Jump)
 pub Place is Json
@@ -29,11 +31,13 @@ fn Place.kilograms(self) -> Int {
 }
 
 // The rule is written out again here, so that it doesn't rest on the functions that apply it.
-spec fn is_fair(place: Place) -> Bool {
+spec fn is_fair(place: Place, legs: Tiredness) -> Bool {
   match place {
     :empty => true
-    :taken(jump) => jump.gap <= jump.athlete.reach and jump.speed <= jump.athlete.catch_speed
-    :missed(jump) => jump.gap > jump.athlete.reach or jump.speed > jump.athlete.catch_speed
+    :taken(jump) => jump.gap <= jump.athlete.reach
+      and jump.speed <= jump.athlete.catch_speed - legs.points(jump.athlete)
+    :missed(jump) => jump.gap > jump.athlete.reach
+      or jump.speed > jump.athlete.catch_speed - legs.points(jump.athlete)
   }
 }
 
@@ -59,8 +63,9 @@ pub spec fn is_true_balance(crew: Crew, balance: Balance) -> Bool {
     and balance.right == 200 * (b + d - a - c) / true_kilograms(crew)
 }
 
-pub type Crew { pub readonly places: [Place; 4] }
-  claim every place in @places { is_fair(place) }
+// `tiredness` is what they set off with, and what their jumps are judged by.
+pub type Crew { pub readonly places: [Place; 4], pub readonly tiredness: Tiredness = fresh }
+  claim every place in @places { is_fair(place, @tiredness) }
 
 pub Crew is Json
 
@@ -74,20 +79,21 @@ pub spec fn follows_order(crew: Crew, order: [Athlete; 4]) -> Bool {
   }
 }
 
-// This athlete got in, by a jump that was within both of their limits.
+// This athlete got in, by a jump that was within both of their limits, tired as they were.
 pub spec fn is_aboard(crew: Crew, athlete: Athlete) -> Bool {
   any place in crew.places {
     place is :taken(jump)
       and jump.athlete == athlete
       and jump.gap <= athlete.reach
-      and jump.speed <= athlete.catch_speed
+      and jump.speed <= athlete.catch_speed - crew.tiredness.points(athlete)
   }
 }
 
-pub fn Crew.new() -> Crew {
+pub fn Crew.new(legs: Tiredness = fresh) -> Crew {
   claim every place in result.places { place == :empty }
+  claim result.tiredness == legs
 
-  Crew { places: [:empty, :empty, :empty, :empty] }
+  Crew { places: [:empty, :empty, :empty, :empty], tiredness: legs }
 }
 
 // Each seat gets one jump, so a miss is final.
@@ -95,6 +101,7 @@ pub fn Crew.try_boarding(edit self, seat: Seat, jump: Jump) {
   require @places[seat] == :empty
   claim @places[seat] == :taken(jump) or @places[seat] == :missed(jump)
   claim every other in 0..seat_count { other == seat or @places[other] == old @places[other] }
+  claim @tiredness == old @tiredness
 
   // Someone who's left behind makes no difference to the sled.
   claim if @places[seat] is :missed(_) {
@@ -103,7 +110,7 @@ pub fn Crew.try_boarding(edit self, seat: Seat, jump: Jump) {
     @kilograms() == old @kilograms() + jump.athlete.kilograms
   }
 
-  is_caught = jump.is_within_reach() and jump.is_slow_enough()
+  is_caught = jump.is_within_reach() and jump.is_slow_enough(@tiredness)
   @places[seat] = if is_caught { :taken(jump) } else { :missed(jump) }
 }
 

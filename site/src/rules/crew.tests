@@ -1,5 +1,5 @@
-fn boards(athlete: Athlete, gap: Centimeters, speed: Speed) -> Bool {
-  var crew = Crew()
+fn boards(athlete: Athlete, gap: Centimeters, speed: Speed, legs: Tiredness = fresh) -> Bool {
+  var crew = Crew(legs: legs)
   crew.try_boarding(0, Jump { athlete, gap, speed })
   crew.places[0].is_taken()
 }
@@ -9,6 +9,14 @@ test "a jump works right up to both limits, and not past either" {
   expect boards(athlete, athlete.reach, athlete.catch_speed)
   expect not boards(athlete, athlete.reach + 1, 0)
   expect not boards(athlete, 0, athlete.catch_speed + 1)
+}
+
+test "each point takes a tenth of a km/h off what that athlete can catch, and nothing off their reach" {
+  legs = Tiredness { bruno: 2, ingrid: 6, kofi: 10, pip: 14 }
+  (athlete, limit) =
+    each((Athlete.bruno, 403), (Athlete.ingrid, 439), (Athlete.kofi, 420), (Athlete.pip, 466))
+  expect boards(athlete, athlete.reach, limit, legs: legs)
+  expect not boards(athlete, 0, limit + 1, legs: legs)
 }
 
 test "only those aboard count toward the weight and the balance" {

@@ -5,6 +5,7 @@ import ./crew { Crew, follows_order, is_aboard }
 import ./plan { Plan }
 import ./run { Run }
 import ./timing { Seconds, Timesheet, is_official }
+import ./tiredness { fresh }
 
 pub const capacity = 40
 
@@ -34,6 +35,8 @@ pub fn Entry.time(self) -> Seconds? {
 pub type Logbook { pub readonly entries: List<Entry>, pub readonly runs_made: Size }
   claim @entries.size <= capacity
   claim every entry in @entries { entry.number <= @runs_made }
+  // Tiredness never touches practice.
+  claim every entry in @entries { entry.crew.tiredness == fresh }
   // allow(slow-guard): The first claim keeps the list short.
   claim every later in 0..@entries.size {
     every earlier in 0..later { @entries[earlier].number < @entries[later].number }
@@ -46,6 +49,7 @@ pub fn Logbook.new() -> Logbook { Logbook { entries: [], runs_made: 0 } }
 // Adds a run, and returns its number. A full book makes room by dropping its oldest run, but spares
 // the two whose ghosts the new run may race: the best so far, and the one numbered `chosen`.
 pub fn Logbook.record(edit self, run: Run, chosen: Int? = none) -> Int {
+  proved require run.crew.tiredness == fresh
   claim result == old @runs_made + 1 and @runs_made == result
   claim @entries.last()
     == Entry { number: result, plan: run.plan, crew: run.crew, sheet: run.sheet }

@@ -84,6 +84,12 @@ test "a saved book isn't read if its splits don't add up, or someone boarded who
   expect json.try_decode<Logbook>(saved.replace(`"gap":0`, `"gap":200`)) is none
 }
 
+test "a saved book isn't read if anyone in it was tired" {
+  var book = Logbook()
+  _ = book.record(run_of([14, 18, 22, 26]))
+  expect json.try_decode<Logbook>(json.encode(book).replace(`"pip":0`, `"pip":1`)) is none
+}
+
 test "a saved book isn't read if someone sits in a seat that the plan gave to another" {
   var book = Logbook()
   _ = book.record(run_of([14, 18, 22, 26]))

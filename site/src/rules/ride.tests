@@ -8,10 +8,11 @@ import ./pushing { push_of }
 import ./run { Run, tick }
 import ./samples { Choices, crashing_plan, plan_of, with_marks }
 import ./sled { Load, Sled }
+import ./tiredness { Tiredness, fresh }
 import ./tracks { Track }
 
 type Fate = running | aboard | left_behind
-data Pusher { athlete: Athlete, mark: F64, gap: F64 = 0.0, fate: Fate = :running }
+data Pusher { athlete: Athlete, mark: F64, points: Int, gap: F64 = 0.0, fate: Fate = :running }
 
 // `line` has the sled after each tick, and `clocks` the hundredths of a second at each gate.
 data Ride { pushers: List<Pusher>, line: List<Sled>, clocks: List<F64>, has_crashed: Bool }
@@ -31,19 +32,23 @@ fn load_of(pushers: [Pusher]) -> Load {
 // This is the brief's rule, with nothing rounded.
 fn can_board(pusher: Pusher, sled: Sled) -> Bool {
   pusher.gap * 100.0 <= F64(pusher.athlete.reach)
-    and sled.speed * 36.0 <= F64(pusher.athlete.catch_speed)
+    and sled.speed * 36.0 <= F64(pusher.athlete.catch_speed - pusher.points)
 }
 
-fn plain_ride(course: Course, plan: Plan) -> Ride {
-  var pushers =
-    List.filled_by(4, seat => Pusher { athlete: plan.order[seat], mark: F64(plan.marks[seat]) })
+fn plain_ride(course: Course, plan: Plan, legs: Tiredness) -> Ride {
+  points = [legs.bruno, legs.ingrid, legs.kofi, legs.pip]
+  var pushers = List.filled_by(4, seat => {
+    athlete = plan.order[seat]
+    Pusher { athlete, mark: F64(plan.marks[seat]), points: points[Int(athlete)] }
+  })
+
   var sled = Sled {}, line = List<Sled>(), clocks = List<F64>(), has_crashed = false
   while clocks.size < 4 and not has_crashed {
     var push = 0.0
     for edit pusher in pushers {
       if pusher.fate != :running { continue }
-      push += push_of(pusher.athlete, pusher.gap, sled.speed)
-      pusher.gap += max(0.0, sled.speed - F64(pusher.athlete.pace) / 36.0) * tick
+      push += push_of(pusher.athlete, legs, pusher.gap, sled.speed)
+      pusher.gap += max(0.0, sled.speed - F64(pusher.athlete.pace - pusher.points) / 36.0) * tick
     }
 
     sled.slide(course.at(sled.distance), load_of(pushers), push, tick)
@@ -70,9 +75,9 @@ fn plain_ride(course: Course, plan: Plan) -> Ride {
   Ride { pushers, line, clocks, has_crashed }
 }
 
-fn compare(track: Track, plan: Plan) {
+fn compare(track: Track, plan: Plan, legs: Tiredness = fresh) {
   course = Course(track)
-  (real, plain) = (Run(course, plan), plain_ride(course, plan))
+  (real, plain) = (Run(course, plan, legs: legs), plain_ride(course, plan, legs))
   for index, sled in plain.line { expect real.frames[index + 1].sled == sled }
   for seat, pusher in plain.pushers {
     expect real.crew.places[seat].is_taken() == (pusher.fate == :aboard)
@@ -92,6 +97,19 @@ fn compare(track: Track, plan: Plan) {
 test "any plan runs as the plain model says" (track: Track, choices: Choices) {
   set_time_limit(120s)
   compare(track, choices.plan())
+}
+
+// Marks of 56 m in five heats would leave an athlete with 90 points.
+type Reachable = Int where 0 <= it <= 90
+
+test "tired athletes run as the plain model says" (
+  track: Track,
+  choices: Choices,
+  points: [Reachable; 4],
+) {
+  set_time_limit(120s)
+  [bruno, ingrid, kofi, pip] = points
+  compare(track, choices.plan(), legs: Tiredness { bruno, ingrid, kofi, pip })
 }
 
 test "a run agrees with the plain model through each kind of mishap" {

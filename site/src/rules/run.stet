@@ -1,5 +1,5 @@
-// A whole run, worked out from a plan. Nothing in it is random, so a plan always gives the same
-// run, and the page only has to play it back.
+// A whole run, worked out from a plan and how tired the athletes are. Nothing in it is random, so
+// those always give the same run, and the page only has to play it back.
 import ./athletes { Athlete }
 import ./course { Course }
 import ./crew { Crew, follows_order, is_aboard, is_true_balance, true_kilograms }
@@ -8,6 +8,7 @@ import ./pushing
 import ./sled { Load, Sled }
 import ./space { blend }
 import ./timing { Seconds, Timesheet, is_official }
+import ./tiredness { Tiredness, fresh }
 import ./tracks { Track }
 
 // The run is worked out, and recorded, in steps of this many seconds.
@@ -37,8 +38,8 @@ pub type Run {
   // A sled that has turned over never finishes.
   claim @crash is none or @sheet.splits.size < 4
 
-pub fn Run.new(course: Course, plan: Plan) -> Run {
-  claim result.plan == plan and result.track == course.track
+pub fn Run.new(course: Course, plan: Plan, legs: Tiredness = fresh) -> Run {
+  claim result.plan == plan and result.track == course.track and result.crew.tiredness == legs
 
   // Nothing in a run goes around the claims on `race` and `jump`.
   claim never uses Sled.slide except [Run.race]
@@ -46,7 +47,14 @@ pub fn Run.new(course: Course, plan: Plan) -> Run {
   claim never uses Crew.try_boarding except [Run.jump]
   claim never uses Timesheet.pass_gate except [Run.race]
 
-  var run = Run { track: course.track, plan, frames: [Frame {}], crew: Crew(), sheet: Timesheet() }
+  var run = Run {
+    track: course.track,
+    plan,
+    frames: [Frame {}],
+    crew: Crew(legs: legs),
+    sheet: Timesheet(),
+  }
+
   while run.is_racing() and run.frames.size < most_ticks { run.race(course) }
   while run.latest().sled.speed > 0.0 and run.frames.size < most_ticks { run.slow_down() }
   run
@@ -104,8 +112,13 @@ fn Run.race(edit self, course: Course) {
   claim Sled.slide.calls.size == 1
   claim before Sled.slide(_, _, load, _, _) { is_load_of(old @crew, load) }
 
+  // They push and run as tired as they set off, and get no more so on the way.
+  claim @crew.tiredness == old @crew.tiredness
+  claim before pushing.push_of(_, legs, _, _) { legs == old @crew.tiredness }
+  claim before pushing.lag_of(_, legs, _) { legs == old @crew.tiredness }
+
   // Only those who are still on their feet push it.
-  claim before pushing.push_of(athlete, _, _) {
+  claim before pushing.push_of(athlete, _, _, _) {
     any seat in 0..seat_count {
       old @plan.order[seat] == athlete and old @crew.places[seat] == :empty
     }
@@ -145,8 +158,8 @@ fn Run.race(edit self, course: Course) {
   var sled = before.sled, gaps = before.gaps, push = 0.0
   for seat, athlete in @plan.order {
     if not @is_running(seat) { continue }
-    push += pushing.push_of(athlete, gaps[seat], sled.speed)
-    gaps[seat] += pushing.lag_of(athlete, sled.speed) * tick
+    push += pushing.push_of(athlete, @crew.tiredness, gaps[seat], sled.speed)
+    gaps[seat] += pushing.lag_of(athlete, @crew.tiredness, sled.speed) * tick
   }
 
   sled.slide(course.at(sled.distance), @load(), push, tick)
@@ -175,7 +188,7 @@ fn Run.jump(edit self, seat: Seat, gap: F64, edit sled: Sled) {
 
   // The jump is judged by the true gap and speed. These are in centimeters and tenths of a km/h.
   spec reach = F64(old @plan.order[seat].reach)
-  spec catch_speed = F64(old @plan.order[seat].catch_speed)
+  spec catch_speed = F64(old @crew.tiredness.catch_speed(old @plan.order[seat]))
   claim if gap * 100.0 > reach or old sled.speed * 36.0 > catch_speed {
     @crew.places[seat] is :missed(_)
   }
@@ -184,7 +197,7 @@ fn Run.jump(edit self, seat: Seat, gap: F64, edit sled: Sled) {
     @crew.places[seat] is :taken(_)
   }
 
-  claim @crew.places[seat] != :empty
+  claim @crew.places[seat] != :empty and @crew.tiredness == old @crew.tiredness
   claim every other in 0..seat_count {
     other == seat or @crew.places[other] == old @crew.places[other]
   }

@@ -17,7 +17,7 @@ test "later jumps are faster, until someone is left behind" {
 
 test "an athlete can miss by reach alone, or by speed alone" {
   far = on_meadow(with_marks([20, 36, 38, 40])).crew.places[1]
-  expect far is :missed(stretched) and stretched.is_slow_enough()
+  expect far is :missed(stretched) and stretched.is_slow_enough(fresh)
 
   fast = on_meadow(with_marks([26, 28, 30, 32])).crew.places[0]
   expect fast is :missed(outrun) and outrun.is_within_reach()
