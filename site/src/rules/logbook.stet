@@ -20,6 +20,10 @@ pub type Entry {
 
 pub Entry is Json
 
+pub fn Entry.of(number: Int, run: Run) -> Entry {
+  Entry { number, plan: run.plan, crew: run.crew, sheet: run.sheet }
+}
+
 pub fn Entry.time(self) -> Seconds? {
   claim is_official(result, @sheet, @crew)
 
@@ -92,7 +96,7 @@ pub fn Logbook.record(edit self, run: Run, chosen: Int? = none) -> Int {
   }
 
   @runs_made += 1
-  @entries.push(Entry { number: @runs_made, plan: run.plan, crew: run.crew, sheet: run.sheet })
+  @entries.push(Entry.of(@runs_made, run))
   @runs_made
 }
 

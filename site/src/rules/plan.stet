@@ -67,6 +67,10 @@ pub fn Plan.of(angle: Angle, order: [Athlete; 4], marks: [Mark; 4]) -> Plan? {
   Plan { angle, order, marks }
 }
 
+pub fn Plan.mark_of(self, athlete: Athlete) -> Mark {
+  @marks[@order.find(athlete) else panic("a plan seats everyone")]
+}
+
 pub fn Plan.aim(edit self, angle: Int) {
   claim @order == old @order and @marks == old @marks
   claim if -widest_angle <= angle <= widest_angle { @angle == angle }

@@ -1,5 +1,6 @@
 // Plans for the tests to share.
 import ./athletes { Athlete }
+import ./campaign { Campaign }
 import ./plan { Angle, Mark, Plan, Seat }
 
 pub const usual_order: [Athlete; 4] = [:bruno, :ingrid, :kofi, :pip]
@@ -16,6 +17,27 @@ pub fn crashing_plan() -> Plan { plan_of(8, [:pip, :kofi, :ingrid, :bruno], [20,
 // This wins gold on the gorge, and Pip's gap is exactly as wide as Pip can reach.
 pub fn golden_plan() -> Plan {
   plan_of(-24, [:ingrid, :bruno, :kofi, :pip], [19, 25, 34, 45])
+}
+
+// These are Polar Post's plans for the Cup.
+pub fn steady_plans() -> List<Plan> { List.filled(6, with_marks([20, 22, 24, 26])) }
+
+// These win the Cup, by 0.07.
+pub fn winning_plans() -> List<Plan> {
+  [
+    with_marks([22, 26, 29, 31]),
+    with_marks([22, 24, 26, 28]),
+    plan_of(-10, usual_order, [22, 24, 27, 29]),
+    plan_of(-10, usual_order, [22, 24, 26, 28]),
+    plan_of(25, usual_order, [22, 24, 27, 29]),
+    plan_of(25, usual_order, [22, 24, 26, 28]),
+  ]
+}
+
+pub fn campaign_of(plans: [Plan]) -> Campaign {
+  var made = Campaign()
+  for at, plan in plans { _ = made.run_heat(at + 1, plan) else panic("the team is out") }
+  made
 }
 
 // Any plan at all, made as a player would make it.
