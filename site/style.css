@@ -74,3 +74,7 @@ small { color: var(--faint); font-size: 0.78rem }
   .masthead [role="tablist"] { order: 1; width: 100%; gap: 0; justify-content: space-between }
   .masthead [role="tab"] { gap: 3px; font-size: 0.8rem }
 }
+
+@media (max-width: 480px) {
+  .masthead [role="tab"] { flex: 0 1 min-content; height: auto; padding-block: 6px; line-height: 1.15; white-space: normal }
+}

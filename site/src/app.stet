@@ -1,6 +1,6 @@
 import widgets/tabs
 import widgets/toasts
-import ./game
+import ./game { Venue }
 import ./rules/medals { medal_for }
 import ./rules/tracks { Track }
 import ./views/history { History }
@@ -9,6 +9,8 @@ import ./views/planner { Planner }
 import ./views/result { MedalBadge }
 import ./views/sound { SoundButton }
 import ./views/stage { Stage }
+
+const venues: List<Venue> = Track.all.map(track => Venue.practice(track)) + [Venue.cup]
 
 view Page() {
   <div class="page dark">
@@ -19,15 +21,19 @@ view Page() {
       </hgroup>
       <tabs.Tabs
         id="tracks"
-        aria-label="Tracks"
-        items={Track.all}
-        selected={game.track}
-        on.select={game.choose_track(value)}
+        aria-label="Practice tracks and the Cup"
+        items={venues}
+        selected={game.venue}
+        on.select={game.choose_venue(value)}
       >
-        view label(track) {
-          {track.label}
-          if medal_for(track, game.best_time_on(track)) is some(medal) {
-            <MedalBadge medal={medal}/>
+        view label(venue) {
+          if venue is :practice(track) {
+            {track.label}
+            if medal_for(track, game.best_time_on(track)) is some(medal) {
+              <MedalBadge medal={medal}/>
+            }
+          } else {
+            "The Cup"
           }
         }
       </tabs.Tabs>

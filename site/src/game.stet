@@ -2,30 +2,42 @@
 import router
 import storage
 import widgets/toasts
+import ./rules/campaign { Heat, track_of }
 import ./rules/challenge { accept }
 import ./rules/course { Course }
+import ./rules/cup { Cup }
 import ./rules/logbook { Entry, Logbook, best_of }
 import ./rules/plan { Plan, Seat }
 import ./rules/run { Run }
+import ./rules/teams { Team, entrant_of }
 import ./rules/timing { Seconds }
 import ./rules/tracks { Track }
 
 pub type Phase = planning | racing | over
 
-// A run that's being played back. `number` is its entry in the logbook.
+pub type Venue = practice(Track) | cup
+
+// A run that's being played back. `number` is its entry in the logbook, or its heat in the Cup.
 data Playback { run: Run, number: Int, is_replay: Bool }
 
-// The run that the one on show is compared with. A friend's has no number.
+// The run that the one on show is compared with. Another team's has no number.
 pub data Rival { name: Text, number: Int?, run: Run }
 
 live last_track = storage.slot("track", Track.meadow)
 live plans = storage.slot("plans", Map<Track, Plan>())
 live books = storage.slot("logbooks", Map<Track, Logbook>())
+live was_in_cup = storage.slot("in_cup", false)
+live saved_cup = storage.slot("cup", Cup())
 
 live challenge = accept(router.query("challenge") else "")
 
-// This doesn't follow the slot, so that another tab can't change the track in the middle of a run.
-pub var track = @challenge?.track else @last_track.value
+// This doesn't follow the slots, so that another tab can't change the track in the middle of a run.
+pub var venue: Venue = if @challenge is none and @was_in_cup.value {
+  :cup
+} else {
+  :practice(@challenge?.track else @last_track.value)
+}
+
 var playback: Playback? = none
 
 // The number of a run that the player has chosen to compare with, in place of the best.
@@ -34,19 +46,40 @@ pub var pinned: Int? = none
 // How many seconds of the playback have gone by.
 pub var clock = 0.0
 
+pub live is_in_cup = @venue == :cup
+
+// The Cup, less a heat that's still on the ice.
+pub live cup: Cup = if @is_in_cup and @unfinished is some(number) {
+  @saved_cup.value.up_to(number - 1)
+} else {
+  @saved_cup.value
+}
+
+// The plan in hand is for the next heat, even while an earlier one is on show. Once the Cup is
+// over, it's for the last that we ran.
+pub live planned_heat: Heat = @cup.ours.next_heat() else @cup.ours.heats.size
+
+// The heat that's on show.
+pub live heat: Heat? = if @is_in_cup { @run_number else @planned_heat } else { none }
+
+pub live track = track_for(@heat)
+live planned_track = track_for(@planned_heat)
+
+fn track_for(number: Heat?) -> Track {
+  if @venue is :practice(chosen) { chosen } else { track_of(number else panic("it's the Cup")) }
+}
+
 pub live course = Course(@track)
-pub live plan = @plans.value.get(@track) else Plan()
+pub live plan = @plans.value.get(@planned_track) else Plan()
 
 // Until the team pushes off, the picture shows the first frame of the run that they've planned.
 pub live run = @playback?.run else Run(@course, @plan)
 pub live run_number = @playback?.number
 
-pub live phase: Phase = if @playback is none {
-  :planning
-} else if @clock < @run.end_of_race() {
-  :racing
-} else {
-  :over
+pub live phase: Phase = match @playback {
+  none => :planning
+  some(shown) if @clock < shown.run.end_of_race() => :racing
+  some(_) => :over
 }
 
 pub live is_moving = @playback is not none and @clock < @run.duration()
@@ -59,31 +92,59 @@ live unfinished: Int? = if @phase == :racing and @playback?.is_replay == false {
   none
 }
 
-pub live entries = entries_on(@track)
-pub live best = best_of(@entries)
+// These are the runs that can be watched again: the track's logbook, or our heats in the Cup.
+pub live entries: List<Entry> = if @is_in_cup { @cup.ours.heats } else { entries_on(@track) }
+pub live noun: Text = if @is_in_cup { "heat" } else { "run" }
+pub live best: Entry? = if @is_in_cup { none } else { best_of(@entries) }
 
-pub fn entries_on(venue: Track) -> List<Entry> {
-  book = @books.value.get(venue) else return []
-  book.entries.filter(entry => venue != @track or entry.number != @unfinished)
+pub fn entries_on(ice: Track) -> List<Entry> {
+  book = @books.value.get(ice) else return []
+  book.entries.filter(entry => @venue != :practice(ice) or entry.number != @unfinished)
 }
 
-pub fn best_time_on(venue: Track) -> Seconds? { best_of(entries_on(venue))?.time() }
+pub fn best_time_on(ice: Track) -> Seconds? { best_of(entries_on(ice))?.time() }
 
-// The rival is the pinned run, or else a friend's, or else the best other run, or else the latest.
+// Those of the entries that were run on the track that's on show.
+pub live entries_here = @entries.filter(entry => not @is_in_cup or track_of(entry.number) == @track)
+
+// Works out an entry's run again, with the athletes as tired as they were.
+pub fn run_of(entry: Entry) -> Run {
+  legs = entry.crew.tiredness
+  if @is_in_cup {
+    return Run(Course(track_of(entry.number)), entry.plan, legs: legs)
+  }
+
+  Run(@course, entry.plan, legs: legs)
+}
+
+pub live rival_teams = Team.all.map(entrant_of)
+
+// In the Cup, the rival is Alpine Express in the same heat.
+fn pacesetter(number: Heat) -> Rival {
+  alpine = @rival_teams[Int(Team.alpine_express)]
+  Rival { name: alpine.name(), number: none, run: run_of(alpine.campaign.heats[number - 1]) }
+}
+
+// In practice, it's the pinned run, or else a friend's, or else the best other run, or else the
+// latest.
 live others = @entries.filter(entry => entry.number != @run_number)
 live pinned_entry = @others.first_where(entry => entry.number == @pinned)
 
-pub live friend: Rival? = if @challenge is some(challenge) and challenge.track == @track {
+pub live friend: Rival? = if @challenge is some(challenge)
+    and @venue == :practice(challenge.track) {
   Rival { name: "your friend", number: none, run: Run(@course, challenge.plan) }
 } else {
   none
 }
 
-pub live rival: Rival? =
+pub live rival: Rival? = if @heat is some(number) {
+  pacesetter(number)
+} else {
   @pinned_entry.map(as_rival) else @friend else (best_of(@others) else @others.last()).map(as_rival)
+}
 
 fn as_rival(entry: Entry) -> Rival {
-  Rival { name: "run {entry.number}", number: entry.number, run: Run(@course, entry.plan) }
+  Rival { name: "run {entry.number}", number: entry.number, run: run_of(entry) }
 }
 
 task warn_of_damaged_link {
@@ -104,6 +165,12 @@ task warn_of_unreadable_plans {
   warn_of_loss("Your saved plans couldn't be read, so they start afresh.")
 }
 
+task warn_of_unreadable_cup {
+  run while @saved_cup.is_unreadable
+
+  warn_of_loss("Your saved Cup couldn't be read, so it starts afresh, with no best total.")
+}
+
 // This stays until it's dismissed, since it may come while the player is in another tab.
 fn warn_of_loss(message: Str) { toasts.show(message, kind: :warning, duration: 0s) }
 
@@ -120,12 +187,17 @@ task play {
   }
 }
 
-pub fn choose_track(choice: Track) {
-  if choice == @track { return }
+pub fn choose_venue(choice: Venue) {
+  if choice == @venue { return }
   return_to_start()
-  @track = choice
+  @venue = choice
   @pinned = none
-  @last_track.set(choice)
+  remember_venue()
+}
+
+fn remember_venue() {
+  @was_in_cup.set(@is_in_cup)
+  if @venue is :practice(chosen) { @last_track.set(chosen) }
 }
 
 pub fn toggle_pin(number: Int) {
@@ -133,7 +205,7 @@ pub fn toggle_pin(number: Int) {
 }
 
 pub fn drop_challenge() {
-  @last_track.set(@track)
+  remember_venue()
   router.replace("?")
 }
 
@@ -157,13 +229,25 @@ pub fn reseat(from: Seat, to: Seat) {
 
 // A run that's under way keeps the plan that it set off with.
 pub fn adopt(take next: Plan) {
-  here = @track
+  here = @planned_track
   @plans.change(saved => saved[here] = next)
   if @phase == :over { return_to_start() }
 }
 
 pub fn push_off() {
   if @phase == :racing { return }
+  if @is_in_cup { start_heat() } else { start_practice() }
+}
+
+// The newest saved Cup decides whether this heat is still to be run, whatever this tab shows.
+fn start_heat() {
+  (number, chosen) = (copy @planned_heat, copy @plan)
+  started = @saved_cup.change(saved => saved.run_heat(number, chosen)) else return
+  @playback = Playback { run: started, number, is_replay: false }
+  @clock = 0.0
+}
+
+fn start_practice() {
   (fresh, chosen) = (Run(@course, @plan), copy @pinned)
   number = @books.change(
     saved => saved.get_or_insert(fresh.track, Logbook()).record(fresh, chosen: chosen)
@@ -175,7 +259,7 @@ pub fn push_off() {
 // Plays a recorded run again, from a distance down the track.
 pub fn replay(number: Int, from: F64 = 0.0) {
   entry = @entries.first_where(other => other.number == number) else return
-  again = Run(@course, entry.plan)
+  again = run_of(entry)
   @clock = again.seconds_to(from) else again.end_of_race()
   @playback = Playback { run: again, number, is_replay: true }
 }

@@ -1,6 +1,7 @@
 // Steps for the page tests to share.
 import json
 import test_tabs { BrowserTab, open_tab }
+import ./rules/campaign { track_of }
 import ./rules/plan { Plan }
 import ./rules/tracks { Track }
 
@@ -25,4 +26,18 @@ pub fn finish_run(tab: BrowserTab) {
 pub fn race(tab: BrowserTab, plan: Plan, track: Track = :meadow) {
   load_plan(tab, plan, track: track)
   finish_run(tab)
+}
+
+pub fn open_cup() -> BrowserTab {
+  tab = open_page()
+  tab.click("The Cup")
+  tab
+}
+
+// Races the Cup's heats in turn, and leaves the last one's result on show.
+pub fn race_heats(tab: BrowserTab, plans: [Plan], first: Int = 1) {
+  for at, plan in plans {
+    if at > 0 { tab.click("On to heat {first + at}") }
+    race(tab, plan, track: track_of(first + at))
+  }
 }

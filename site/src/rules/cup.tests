@@ -1,5 +1,4 @@
 import json
-import ./athletes { Athlete }
 import ./course { Course }
 import ./samples { Choices, steady_plans, winning_plans, with_marks }
 import ./tiredness { Tiredness }

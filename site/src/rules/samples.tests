@@ -36,7 +36,10 @@ pub fn winning_plans() -> List<Plan> {
 
 pub fn campaign_of(plans: [Plan]) -> Campaign {
   var made = Campaign()
-  for at, plan in plans { _ = made.run_heat(at + 1, plan) else panic("the team is out") }
+  for at, plan in plans {
+    _ = made.run_heat(at + 1, plan) else panic("the team is out")
+  }
+
   made
 }
 

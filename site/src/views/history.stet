@@ -1,4 +1,4 @@
-// The logbook for the chosen track.
+// The logbook for the chosen track, or our heats in the Cup.
 import fields
 import icons { Icon }
 import extra/data_table
@@ -36,7 +36,7 @@ fn row_of(entry: Entry) -> Row {
 
 pub view History() {
   live columns = [
-    data_table.column("number", "Run"),
+    data_table.column("number", if game.is_in_cup { "Heat" } else { "Run" }),
     data_table.column("time", "Time"),
     data_table.column("start", "Start"),
     data_table.column("upper", "Upper"),
@@ -51,10 +51,16 @@ pub view History() {
 
   <section class="history">
     <header>
-      <h2>"Runs on {game.track.label}"</h2>
+      <h2>
+        if game.is_in_cup { "Our heats" } else { "Runs on {game.track.label}" }
+      </h2>
       <ChallengeButton/>
     </header>
-    <data_table.Table table={@table} label="Runs" empty="No runs here yet.">
+    <data_table.Table
+      table={@table}
+      label={if game.is_in_cup { "Heats" } else { "Runs" }}
+      empty="No {game.noun}s here yet."
+    >
       view cell(row, field) {
         entry = game.entries.first_where(other => other.number == row.number) else return
         match field {
@@ -72,7 +78,9 @@ pub view History() {
 view Time(entry: Entry) {
   <span class="time" class.ahead={entry.number == game.best?.number}>
     if entry.time() is some(time) {
-      if medal_for(game.track, time) is some(medal) { <MedalBadge medal={medal}/> }
+      if not game.is_in_cup and medal_for(game.track, time) is some(medal) {
+        <MedalBadge medal={medal}/>
+      }
       "{time}"
     } else if entry.sheet.is_finished() {
       <span class="behind">"{entry.crew.places.count(place => place.is_taken())} of 4 aboard"</span>
@@ -99,7 +107,7 @@ view Actions(entry: Entry) {
   <span class="actions">
     <button
       class="ghost small"
-      aria-label="Watch run {entry.number}"
+      aria-label="Watch {game.noun} {entry.number}"
       on.click={
         game.replay(entry.number)
         Window.scroll_into_view("scene")
@@ -107,6 +115,7 @@ view Actions(entry: Entry) {
     >
       <Icon name={icons.play}/>"Watch"
     </button>
+    if game.is_in_cup { return }
     <button
       class="ghost small"
       aria-label="Compare with run {entry.number}"

@@ -8,21 +8,31 @@ const earlier_lines = 5
 
 pub view LineChart() {
   var resizes = 0
-  live number = game.run_number else game.entries.last()?.number
+
+  // In the Cup, the two bold lines are always from the same heat.
+  live last = game.entries.last_where(entry => not game.is_in_cup or entry.number == game.heat)
+  live number = game.run_number else @last?.number
   live can_replay = game.entries.any(entry => entry.number == @number)
   live newest: Run? = if game.phase != :planning {
     game.run
   } else {
-    game.entries.last().map(entry => Run(game.course, entry.plan))
+    @last.map(entry => game.run_of(entry))
   }
 
-  live others =
-    game.entries.filter(entry => entry.number != @number and entry.number != game.rival?.number)
-  live earlier =
-    @others[max(0, @others.size - earlier_lines)..].map(entry => Run(game.course, entry.plan))
+  live others = game.entries_here.filter(
+    entry => entry.number != @number and entry.number != game.rival?.number
+  )
+  live earlier = @others[max(0, @others.size - earlier_lines)..].map(entry => game.run_of(entry))
 
   task paint {
-    restart on game.track, game.phase, game.clock, game.rival?.name, @number, @others, @resizes
+    restart on game.venue,
+      game.heat,
+      game.phase,
+      game.clock,
+      game.rival?.name,
+      @number,
+      @others,
+      @resizes
 
     await next_draw()
     seconds = if game.phase == :planning { F64.infinity() } else { game.clock }
@@ -48,7 +58,7 @@ pub view LineChart() {
         }
       </small>
       <ul aria-label="Key">
-        if @number is some(shown) { <li class="newest">"run {shown}"</li> }
+        if @number is some(shown) { <li class="newest">"{game.noun} {shown}"</li> }
         if game.rival is some(rival) and (@number is none or rival.number != @number) {
           <li class="rival">{rival.name}</li>
         }

@@ -30,7 +30,9 @@ pub view Planner() {
       </Sortable>
       <small>
         "Each slider is how far that athlete runs before jumping in."
-        if game.entries.last() is some(last) { " The bars show the jumps in run {last.number}." }
+        if game.entries.last() is some(last) {
+          " The bars show the jumps in {game.noun} {last.number}."
+        }
       </small>
     </section>
     <Seating/>

@@ -2,6 +2,7 @@
 import icons { Icon }
 import ../coach
 import ../game
+import ../rules/campaign { heat_count }
 import ../rules/medals { Medal, medal_for, next_medal }
 import ../rules/timing { Seconds }
 
@@ -31,13 +32,28 @@ pub view Briefing() {
   </div>
 }
 
+pub view HeatBriefing() {
+  <div class="briefing glass">
+    <h2>"Heat {game.planned_heat} of {heat_count}"</h2>
+    <p class="summary">{game.track.label}</p>
+    <p class="advice">"It counts once you push off, and no time puts us out."</p>
+  </div>
+}
+
 pub view Result() {
   <div class="result glass">
     if game.run.time() is some(time) {
-      <Standing time={time}/>
+      if game.heat is some(heat) {
+        <HeatTime heat={heat} time={time}/>
+      } else {
+        <Standing time={time}/>
+      }
     } else {
       <h2 class="behind">"No time"</h2>
-      <p class="summary">"{coach.mishap(game.run) else "The sled didn't finish"}."</p>
+      <p class="summary">
+        "{coach.mishap(game.run) else "The sled didn't finish"}."
+        if game.is_in_cup { " We're out of the Cup." }
+      </p>
     }
     <p class="advice">{coach.advice(game.run)}</p>
   </div>
@@ -51,15 +67,24 @@ view Standing(time: Seconds) {
     if @is_best { "Your best: {time}" } else { "The time stands: {time}" }
   </h2>
   <p class="summary">
-    if game.rival is some(rival) and rival.run.time() is some(theirs) {
-      "{comparison(time, theirs)} {rival.name}. "
-    }
+    <Margin time={time}/>
     if next_medal(game.track, time) is some(medal) {
       "{medal.label} is {time - medals.target(game.track, medal)} away."
     } else {
       "That's gold. Who needs a driver?"
     }
   </p>
+}
+
+view HeatTime(heat: Int, time: Seconds) {
+  <h2>"Heat {heat}: {time}"</h2>
+  <p class="summary"><Margin time={time}/></p>
+}
+
+view Margin(time: Seconds) {
+  if game.rival is some(rival) and rival.run.time() is some(theirs) {
+    "{comparison(time, theirs)} {rival.name}. "
+  }
 }
 
 fn comparison(ours: Seconds, theirs: Seconds) -> Text {

@@ -10,7 +10,7 @@ pub view Scoreboard() {
   live is_void = game.phase == :over and game.run.time() is none
 
   <div class="scoreboard glass">
-    <small>"Run {game.run_number else 0}"</small>
+    <small>"{if game.is_in_cup { "Heat" } else { "Run" }} {game.run_number else 0}"</small>
     <p class="clock" class.void={@is_void} role="timer">"{@shown}"</p>
     <ol aria-label="Splits">
       for gate, section in Section.all key section {

@@ -5,7 +5,7 @@ import ../coach
 import ../game
 import ../paint/scene { Scene }
 import ../paint/scenery { props_of }
-import ./result { Briefing, Result }
+import ./result { Briefing, HeatBriefing, Result }
 import ./scoreboard { Scoreboard, Speedometer }
 
 pub view Stage() {
@@ -18,6 +18,7 @@ pub view Stage() {
     <footer>
       <div role="status">
         match game.phase {
+          :planning if game.is_in_cup => <HeatBriefing/>
           :planning => <Briefing/>
           :racing => <Commentary/>
           :over => <Result/>
@@ -33,7 +34,7 @@ view Picture() {
   live props = props_of(game.course)
 
   task paint {
-    restart on game.run.track, game.run.plan, game.rival?.run.plan, game.clock, @resizes
+    restart on game.run.track, game.heat, game.run.plan, game.rival?.run.plan, game.clock, @resizes
 
     await next_draw()
     scene = Scene {
@@ -59,24 +60,41 @@ view Commentary() {
   if coach.commentary(game.run, game.clock) is some(call) { <p class="call" key={call}>{call}</p> }
 }
 
-// One button both starts and skips a run, so that it keeps the keyboard's focus.
+type Command = push_off | skip | move_on
+
+// One button both starts and skips a run, so that it keeps the keyboard's focus. A heat can't be
+// taken back, so the player sees its start before they can push off.
 view Buttons() {
-  live is_racing = game.phase == :racing
+  live command: Command = match game.phase {
+    :racing => :skip
+    :over if game.is_in_cup => :move_on
+    else => :push_off
+  }
 
   // The second click of a double click would otherwise skip the run that the first one started.
   fn press(event: PointerEvent) {
     if event.click_count > 1 { return }
-    if @is_racing { game.skip_to_finish() } else { game.push_off() }
+    match @command {
+      :push_off => game.push_off()
+      :skip => game.skip_to_finish()
+      :move_on => game.return_to_start()
+    }
+
     Window.scroll_into_view("scene")
   }
 
   <div class="buttons">
-    if game.phase == :over {
+    if game.phase == :over and not game.is_in_cup {
       <button class="glass" on.click={game.return_to_start()}>"Back to the start"</button>
     }
-    <button class={if @is_racing { "glass" } else { "primary go" }} on.click={press(event)}>
-      <Icon name={if @is_racing { icons.fast_forward } else { icons.play }}/>
-      if @is_racing { "Skip to the finish" } else { "Push off" }
+    <button class={if @command == :skip { "glass" } else { "primary go" }} on.click={press(event)}>
+      <Icon name={if @command == :skip { icons.fast_forward } else { icons.play }}/>
+      match @command {
+        :push_off => "Push off"
+        :skip => "Skip to the finish"
+        :move_on if game.cup.is_over() => "To the podium"
+        :move_on => "On to heat {game.planned_heat}"
+      }
     </button>
   </div>
 }

@@ -1,0 +1,101 @@
+import test_tabs { BrowserTab, css, role, wait }
+import ./helpers { finish_run, load_plan, open_cup, open_page, race, race_heats }
+import ./rules/samples { plan_of, steady_plans, with_marks }
+
+with test_tabs
+
+const bold = with_marks([22, 26, 30, 34])
+
+fn times(tab: BrowserTab) -> List<Text> { tab.texts(css(".history .time")) }
+fn verdict(tab: BrowserTab) -> List<Text> { tab.texts(css(".result h2, .result .summary")) }
+
+test "a heat is raced against Alpine Express, and tired legs put us out of the next" {
+  set_time_limit(120s)
+  tab = open_cup()
+  expect tab.is_visible("Heat 1 of 6") and tab.is_visible("No heats here yet.")
+  race(tab, bold)
+  expect verdict(tab) == ["Heat 1: 22.96", "0.10 faster than Alpine Express."]
+  expect tab.is_visible("against Alpine Express")
+  expect tab.texts(css(".lines li")) == ["heat 1", "Alpine Express"]
+
+  tab.click("On to heat 2")
+  expect tab.texts(css(".lines li")) == ["Alpine Express", "others"]
+  finish_run(tab)
+  expect verdict(tab) == ["No time", "Kofi was left behind. We're out of the Cup."]
+  expect tab.texts(css(".advice"))
+    == ["The sled was doing 42.4 km/h, and Kofi can catch 42.0. Try an earlier mark."]
+  expect times(tab) == ["3 of 4 aboard", "22.96"]
+}
+
+test "practice between heats is fresh, and a heat is watched again just as it ran" {
+  set_time_limit(120s)
+  tab = open_cup()
+  race(tab, bold)
+  tab.click("Cowbell Meadow")
+  finish_run(tab)
+  expect tab.is_visible("Run 1") and times(tab) == ["22.96"]
+  expect tab.texts(css(".advice"))[0].starts_with("That was a bold start.")
+
+  tab.click("The Cup")
+  race(tab, with_marks([22, 24, 27, 29]))
+  expect tab.texts(css(".split")) == ["6.81", "6.77", "5.12", "4.40"]
+  tab.click("On to heat 3")
+  expect tab.is_visible(role(:img, "The sled on Sunset Gorge"))
+
+  tab.reload()
+  tab.click("Watch heat 2")
+  expect tab.is_visible(role(:img, "The sled on Cowbell Meadow"))
+  tab.click("Skip to the finish")
+  expect tab.texts(role(:timer)) == ["23.10"] and times(tab) == ["23.10", "22.96"]
+
+  // Alpine Express took 23.09 in this heat, and 23.06 in the one before.
+  expect verdict(tab) == ["Heat 2: 23.10", "0.01 slower than Alpine Express."]
+}
+
+test "after a track's last heat, the planner is for the next track" {
+  set_time_limit(120s)
+  tab = open_cup()
+  race_heats(tab, steady_plans()[..2])
+  expect tab.texts(css(".pusher .figure")) == ["14 m", "18 m", "22 m", "26 m"]
+  tab.type("Opening angle", "-10")
+  expect tab.is_visible("Heat 3 of 6")
+  tab.click("Sunset Gorge")
+  expect tab.texts(css("#angle")) == ["1.0° left"]
+  tab.click("Cowbell Meadow")
+  expect tab.texts(css("#angle")) == ["Straight"]
+}
+
+test "a heat enters no logbook, wins no track medal and makes no link" {
+  tab = open_cup()
+  race(tab, plan_of(2, [:pip, :bruno, :ingrid, :kofi], [21, 23, 29, 32]))
+  expect times(tab) == ["22.88"] and tab.count(css(".medal")) == 0
+  expect not tab.is_visible("Challenge a friend") and tab.count(css(".actions button")) == 1
+  tab.click("Cowbell Meadow")
+  expect tab.is_visible("No runs here yet.") and tab.count(css("[role=tab] .medal")) == 0
+  expect tab.stored(:local, "logbooks") is none
+}
+
+test "a heat on the ice hides no practice run that has its number" {
+  tab = open_page()
+  race(tab, bold)
+  tab.click("The Cup")
+  tab.click("Push off")
+  expect times(tab).is_empty() and tab.count(css("[role=tab] .silver")) == 1
+}
+
+test "a friend's link opens on its track, and has no part in the Cup" {
+  tab = open_cup()
+  tab.visit("/?challenge=meadow_0_bruno-22_ingrid-26_kofi-30_pip-34")
+  expect tab.texts(css(".lines li")) == ["your friend"]
+  tab.click("The Cup")
+  expect tab.texts(css(".lines li")) == ["Alpine Express"]
+}
+
+test "the player is told if the saved Cup can't be read" {
+  tab = open_cup()
+  race(tab, bold)
+  tab.store(:local, "cup", (tab.stored(:local, "cup") else "").replace("22.96", "22.06"))
+  tab.reload()
+  expect tab.has_text(css(".toast"), "Your saved Cup couldn't be read")
+  expect tab.is_visible("Heat 1 of 6")
+}
