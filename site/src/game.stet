@@ -11,6 +11,7 @@ import ./rules/plan { Plan, Seat }
 import ./rules/run { Run }
 import ./rules/teams { Team, entrant_of }
 import ./rules/timing { Seconds }
+import ./rules/tiredness { Tiredness, fresh }
 import ./rules/tracks { Track }
 
 pub type Phase = planning | racing | over
@@ -63,10 +64,17 @@ pub live planned_heat: Heat = @cup.ours.next_heat() else @cup.ours.heats.size
 pub live heat: Heat? = if @is_in_cup { @run_number else @planned_heat } else { none }
 
 pub live track = track_for(@heat)
-live planned_track = track_for(@planned_heat)
+pub live planned_track = track_for(@planned_heat)
 
 fn track_for(number: Heat?) -> Track {
   if @venue is :practice(chosen) { chosen } else { track_of(number else panic("it's the Cup")) }
+}
+
+// How tired the athletes are for the plan in hand.
+pub live tiredness: Tiredness = if @is_in_cup {
+  @cup.ours.up_to(@planned_heat - 1).tiredness()
+} else {
+  fresh
 }
 
 pub live course = Course(@track)
@@ -248,11 +256,11 @@ fn start_heat() {
 }
 
 fn start_practice() {
-  (fresh, chosen) = (Run(@course, @plan), copy @pinned)
+  (started, chosen) = (Run(@course, @plan), copy @pinned)
   number = @books.change(
-    saved => saved.get_or_insert(fresh.track, Logbook()).record(fresh, chosen: chosen)
+    saved => saved.get_or_insert(started.track, Logbook()).record(started, chosen: chosen)
   )
-  @playback = Playback { run: fresh, number, is_replay: false }
+  @playback = Playback { run: started, number, is_replay: false }
   @clock = 0.0
 }
 

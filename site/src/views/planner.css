@@ -20,6 +20,10 @@ input[type="range"] { width: 100%; margin: 0; --primary: var(--suit, #7fb2ff); -
 .pusher h3 { color: var(--suit); font-size: 1rem; font-style: italic; font-weight: 800 }
 .pusher header small { flex: 1 }
 
+.legs { display: flex; gap: 8px; justify-content: space-between; margin: 0 }
+.tired strong { color: #ffb86b }
+.heat h2 { color: #ffb800 }
+
 .limits { display: grid; grid-template-columns: 1fr 1.15fr; gap: 12px }
 .gauge { white-space: nowrap }
 .bar { display: block; height: 4px; margin-top: 2px; overflow: hidden; border-radius: 2px; background: var(--night) }

@@ -2,6 +2,7 @@
 import extra/sortable { Sortable }
 import ../game
 import ../rules/athletes { Athlete }
+import ../rules/campaign { easy_mark, points_for }
 import ../rules/crew { planned_balance }
 import ../rules/plan { Seat, earliest_mark, latest_mark, widest_angle }
 import ../words
@@ -11,6 +12,11 @@ const gauge_floor = 250
 
 pub view Planner() {
   <aside class="planner" aria-label="Your plan">
+    if game.is_in_cup {
+      <header class="heat">
+        <h2>"Heat {game.planned_heat}, {game.planned_track.label}"</h2>
+      </header>
+    }
     <Aim/>
     <section>
       <header>
@@ -34,6 +40,12 @@ pub view Planner() {
           " The bars show the jumps in {game.noun} {last.number}."
         }
       </small>
+      if game.is_in_cup {
+        <small>
+          "Each meter beyond {easy_mark} adds a point, and each point takes 0.1 km/h off both speeds. "
+          "Points are halved after heats 2 and 4."
+        </small>
+      }
     </section>
     <Seating/>
   </aside>
@@ -64,9 +76,10 @@ view Pusher(athlete: Athlete) {
   <div class="pusher suit-{athlete.name}">
     <header>
       <h3>{athlete.label}</h3>
-      <small>"{athlete.kilograms} kg, runs {words.speed(athlete.pace)} km/h"</small>
+      <small>"{athlete.kilograms} kg, runs {words.speed(game.tiredness.pace(athlete))} km/h"</small>
       <span class="figure">"{@mark} m"</span>
     </header>
+    if game.is_in_cup { <Legs athlete={athlete}/> }
     <input
       type="range"
       aria-label="How far {athlete.label} runs"
@@ -80,17 +93,33 @@ view Pusher(athlete: Athlete) {
   </div>
 }
 
-// An athlete's two limits, and how near them the last jump on this track was.
+view Legs(athlete: Athlete) {
+  live points = game.tiredness.points(athlete)
+
+  <p class="legs" class.tired={@points > 0}>
+    <small>
+      <strong>{@points.with_noun("point", "points")}</strong>
+      ", catches {words.speed(game.tiredness.catch_speed(athlete))} km/h"
+    </small>
+    if not game.cup.is_over() {
+      <small>"Mark adds {points_for(game.plan.mark_of(athlete))}"</small>
+    }
+  </p>
+}
+
+// An athlete's two limits as they were for the last jump, and how near them it was.
 view Limits(athlete: Athlete) {
-  live jumps = game.entries.last()?.crew.places.filter_map(place => place.jump()) else []
-  (reach, catch_speed) = (words.meters(athlete.reach), words.speed(athlete.catch_speed))
+  live last = game.entries.last()?.crew
+  live jumps = @last?.places.filter_map(place => place.jump()) else []
+  limit = (@last?.tiredness else game.tiredness).catch_speed(athlete)
+  (reach, catch_speed) = (words.meters(athlete.reach), words.speed(limit))
 
   <div class="limits">
     if @jumps.first_where(jump => jump.athlete == athlete) is some(jump) {
       <Gauge used={jump.gap} limit={athlete.reach}>
         "Gap {words.meters(jump.gap)} of {reach} m"
       </Gauge>
-      <Gauge used={jump.speed - gauge_floor} limit={athlete.catch_speed - gauge_floor}>
+      <Gauge used={jump.speed - gauge_floor} limit={limit - gauge_floor}>
         "Sled {words.speed(jump.speed)} of {catch_speed} km/h"
       </Gauge>
     } else {
