@@ -28,7 +28,7 @@ live last_track = storage.slot("track", Track.meadow)
 live plans = storage.slot("plans", Map<Track, Plan>())
 live books = storage.slot("logbooks", Map<Track, Logbook>())
 live was_in_cup = storage.slot("in_cup", false)
-live saved_cup = storage.slot("cup", Cup())
+live saved_cup = storage.slot("cup", Cup(), on.outside_change: drop_lost_heat())
 
 live challenge = accept(router.query("challenge") else "")
 
@@ -251,8 +251,26 @@ pub fn push_off() {
 fn start_heat() {
   (number, chosen) = (copy @planned_heat, copy @plan)
   started = @saved_cup.change(saved => saved.run_heat(number, chosen)) else return
+
+  // A reload would undo a heat that wasn't saved, so it's taken back before anyone sees it.
+  if @saved_cup.has_failed {
+    @saved_cup.change(saved => saved = saved.up_to(number - 1))
+    toasts.show(
+      "Heat {number} hasn't set off, since this browser couldn't save it.",
+      kind: :warning,
+    )
+    return
+  }
+
   @playback = Playback { run: started, number, is_replay: false }
   @clock = 0.0
+}
+
+// Another tab may start a new Cup while a heat of the old one is on show here.
+fn drop_lost_heat() {
+  if not @is_in_cup { return }
+  shown = @playback else return
+  if not @saved_cup.value.ours.heats.has(Entry.of(shown.number, shown.run)) { return_to_start() }
 }
 
 fn start_practice() {

@@ -1,3 +1,4 @@
+import json
 import test_tabs { BrowserTab, css, role, wait }
 import ./helpers { finish_run, load_plan, open_cup, open_page, race, race_heats }
 import ./rules/samples { plan_of, steady_plans, with_marks }
@@ -98,4 +99,79 @@ test "the player is told if the saved Cup can't be read" {
   tab.reload()
   expect tab.has_text(css(".toast"), "Your saved Cup couldn't be read")
   expect tab.is_visible("Heat 1 of 6")
+}
+
+test "a heat counts from the moment it sets off, however it's interrupted" {
+  set_time_limit(120s)
+  tab = open_cup()
+  race(tab, bold)
+  tab.click("On to heat 2")
+  tab.click("Push off")
+  wait(1s)
+  expect times(tab) == ["22.96"]
+  match each("reload", "practice", "watch") {
+    "reload" => tab.reload()
+    "practice" => for name in ["Sunset Gorge", "The Cup"] { tab.click(name) }
+    else => tab.click("Watch heat 1")
+  }
+
+  expect times(tab) == ["3 of 4 aboard", "22.96"]
+}
+
+test "a heat that one tab has run can't be run in another" {
+  set_time_limit(120s)
+  (first, second) = (open_cup(), open_cup())
+  expect second.is_visible("Heat 1 of 6")
+  load_plan(first, bold)
+  first.click("Push off")
+  expect second.is_visible("Heat 2 of 6")
+  expect second.texts(css(".legs strong")) == ["2 points", "6 points", "10 points", "14 points"]
+
+  // The second tab runs heat 2 while the first is still watching heat 1.
+  race(second, with_marks([22, 24, 27, 29]))
+  expect times(first).is_empty()
+  first.click("Skip to the finish")
+  expect verdict(first)[0] == "Heat 1: 22.96" and first.is_visible("On to heat 3")
+  for tab in [first, second] {
+    expect times(tab) == ["23.10", "22.96"]
+    expect tab.texts(css(".legs strong")) == ["2 points", "5 points", "8 points", "11 points"]
+  }
+}
+
+test "a heat leaves the screen if another tab starts a new Cup" {
+  set_time_limit(120s)
+  tab = open_cup()
+  race(tab, bold)
+  tab.click("On to heat 2")
+  tab.click("Push off")
+  tab.store(:local, "cup", json.encode(Cup()))
+  expect tab.is_visible("Heat 1 of 6") and tab.count(role(:timer)) == 0
+}
+
+test "a heat that can't be saved doesn't set off" {
+  set_time_limit(120s)
+  tab = open_cup()
+  race(tab, bold)
+  tab.click("On to heat 2")
+  tab.set_storage_full(true)
+  tab.click("Push off")
+  expect tab.is_visible("Heat 2 hasn't set off, since this browser couldn't save it.")
+  expect tab.is_visible("Heat 2 of 6") and times(tab) == ["22.96"]
+
+  tab.set_storage_full(false)
+  tab.press_in("Push off", "enter")
+  tab.reload()
+  expect times(tab) == ["3 of 4 aboard", "22.96"]
+}
+
+test "a held key or a double click runs just one heat" {
+  set_time_limit(120s)
+  tab = open_cup()
+  tab.focus("Push off")
+  tab.key_down("enter")
+  for _ in 0..6 { tab.key_repeat("enter") }
+  tab.key_up("enter")
+  tab.press("enter")
+  tab.double_click("On to heat 2")
+  expect tab.is_visible("Heat 2 of 6") and times(tab) == ["24.01"]
 }

@@ -83,11 +83,20 @@ view Buttons() {
     Window.scroll_into_view("scene")
   }
 
+  // A held Enter would otherwise run through all six heats.
+  fn ignore_if_held(event: KeyEvent) {
+    if event.repeat and game.is_in_cup { event.prevent_default() }
+  }
+
   <div class="buttons">
     if game.phase == :over and not game.is_in_cup {
       <button class="glass" on.click={game.return_to_start()}>"Back to the start"</button>
     }
-    <button class={if @command == :skip { "glass" } else { "primary go" }} on.click={press(event)}>
+    <button
+      class={if @command == :skip { "glass" } else { "primary go" }}
+      on.click={press(event)}
+      on.keydown.enter={ignore_if_held(event)}
+    >
       <Icon name={if @command == :skip { icons.fast_forward } else { icons.play }}/>
       match @command {
         :push_off => "Push off"
