@@ -47,6 +47,8 @@ html, body { background: var(--night); font-variant-numeric: tabular-nums }
 
 .venue { display: grid; grid-template-columns: minmax(0, 1fr) 360px; gap: 12px 16px; padding: 0 }
 
+.venue:has(.standings) .lines { grid-column: 1 / -1 }
+
 .suit-bruno { --suit: #ff8a3d }
 .suit-ingrid { --suit: #ffd23f }
 .suit-kofi { --suit: #2fd699 }

@@ -1,3 +1,4 @@
+import widgets/dialog
 import widgets/tabs
 import widgets/toasts
 import ./game { Venue }
@@ -9,6 +10,7 @@ import ./views/planner { Planner }
 import ./views/result { MedalBadge }
 import ./views/sound { SoundButton }
 import ./views/stage { Stage }
+import ./views/standings { Standings }
 
 const venues: List<Venue> = Track.all.map(track => Venue.practice(track)) + [Venue.cup]
 
@@ -34,6 +36,7 @@ view Page() {
             }
           } else {
             "The Cup"
+            if game.best_cup_medal is some(medal) { <MedalBadge medal={medal}/> }
           }
         }
       </tabs.Tabs>
@@ -43,10 +46,12 @@ view Page() {
       <tabs.Panel id="tracks" class="venue">
         <Stage/>
         <Planner/>
+        if game.is_in_cup { <Standings/> }
         <LineChart/>
         <History/>
       </tabs.Panel>
     </main>
     <toasts.ToastList/>
+    <dialog.ConfirmDialog/>
   </div>
 }

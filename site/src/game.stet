@@ -1,14 +1,17 @@
 // What the page knows, and every way in which it changes.
 import router
 import storage
+import widgets/dialog
 import widgets/toasts
 import ./rules/campaign { Heat, track_of }
 import ./rules/challenge { accept }
 import ./rules/course { Course }
 import ./rules/cup { Cup }
 import ./rules/logbook { Entry, Logbook, best_of }
+import ./rules/medals { Medal }
 import ./rules/plan { Plan, Seat }
 import ./rules/run { Run }
+import ./rules/standings { cup_medal, field_of, standings_of }
 import ./rules/teams { Team, entrant_of }
 import ./rules/timing { Seconds }
 import ./rules/tiredness { Tiredness, fresh }
@@ -125,7 +128,14 @@ pub fn run_of(entry: Entry) -> Run {
   Run(@course, entry.plan, legs: legs)
 }
 
-pub live rival_teams = Team.all.map(entrant_of)
+live rival_teams = Team.all.map(entrant_of)
+pub live standings = standings_of(field_of(@cup.ours, @rival_teams))
+
+pub live best_cup_medal: Medal? = if @cup.best() is some(total) {
+  cup_medal(total, @rival_teams)
+} else {
+  none
+}
 
 // In the Cup, the rival is Alpine Express in the same heat.
 fn pacesetter(number: Heat) -> Rival {
@@ -264,6 +274,24 @@ fn start_heat() {
 
   @playback = Playback { run: started, number, is_replay: false }
   @clock = 0.0
+}
+
+pub action offer_new_cup() {
+  skip if running
+
+  if @cup.is_under_way() or @unfinished is not none {
+    is_agreed = await dialog.confirm(
+      "Start a new Cup?",
+      detail: "This one is under way, and its heats will be lost.",
+      accept: "Start again",
+      decline: "Keep this one",
+      is_destructive: true,
+    )
+    if not is_agreed { return }
+  }
+
+  return_to_start()
+  @saved_cup.change(saved => saved.start_again())
 }
 
 // Another tab may start a new Cup while a heat of the old one is on show here.

@@ -14,6 +14,12 @@ pub fn margin(difference: Seconds) -> Text {
   "{if difference < 0.00 { "−" } else { "+" }}{difference.abs()}"
 }
 
+// A total of a minute or more is written in minutes and seconds.
+pub fn total(time: Seconds) -> Text {
+  if time < 60.00 { return "{time}" }
+  "{time.units / 6000}:{(time.units / 100 % 60).zero_pad(2)}.{(time.units % 100).zero_pad(2)}"
+}
+
 pub fn angle(amount: Angle) -> Text {
   if amount == 0 { return "Straight" }
   "{tenths(amount.abs())}° {if amount < 0 { "left" } else { "right" }}"
@@ -33,4 +39,5 @@ pub fn handling(center: Balance) -> Str {
 
 expect speed(405) == "40.5" and meters(7) == "0.07" and meters(130) == "1.30"
 expect margin(-0.05) == "−0.05" and margin(1.20) == "+1.20"
+expect total(59.99) == "59.99" and total(60.00) == "1:00.00" and total(160.08) == "2:40.08"
 expect angle(-5) == "0.5° left" and angle(50) == "5.0° right"
