@@ -128,7 +128,7 @@ pub fn run_of(entry: Entry) -> Run {
   Run(@course, entry.plan, legs: legs)
 }
 
-live rival_teams = Team.all.map(entrant_of)
+pub live rival_teams = Team.all.map(entrant_of)
 pub live standings = standings_of(field_of(@cup.ours, @rival_teams))
 
 pub live best_cup_medal: Medal? = if @cup.best() is some(total) {

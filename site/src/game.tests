@@ -15,7 +15,8 @@ test "a heat is raced against Alpine Express, and tired legs put us out of the n
   tab = open_cup()
   expect tab.is_visible("Heat 1 of 6") and tab.is_visible("No heats here yet.")
   race(tab, bold)
-  expect verdict(tab) == ["Heat 1: 22.96", "0.10 faster than Alpine Express."]
+  expect verdict(tab)
+    == ["Heat 1: 22.96", "0.10 faster than Alpine Express. That puts us first, with 22.96."]
   expect tab.is_visible("against Alpine Express")
   expect tab.texts(css(".lines li")) == ["heat 1", "Alpine Express"]
 
@@ -50,7 +51,8 @@ test "practice between heats is fresh, and a heat is watched again just as it ra
   expect tab.texts(role(:timer)) == ["23.10"] and times(tab) == ["23.10", "22.96"]
 
   // Alpine Express took 23.09 in this heat, and 23.06 in the one before.
-  expect verdict(tab) == ["Heat 2: 23.10", "0.01 slower than Alpine Express."]
+  expect verdict(tab)
+    == ["Heat 2: 23.10", "0.01 slower than Alpine Express. That puts us second, with 46.06."]
 }
 
 test "after a track's last heat, the planner is for the next track" {
@@ -58,6 +60,7 @@ test "after a track's last heat, the planner is for the next track" {
   tab = open_cup()
   race_heats(tab, steady_plans()[..2])
   expect tab.texts(css(".pusher .figure")) == ["14 m", "18 m", "22 m", "26 m"]
+  expect tab.is_visible("Plan for heat 3, Sunset Gorge")
   tab.type("Opening angle", "-10")
   expect tab.is_visible("Heat 3 of 6")
   tab.click("Sunset Gorge")

@@ -20,6 +20,10 @@ pub fn total(time: Seconds) -> Text {
   "{time.units / 6000}:{(time.units / 100 % 60).zero_pad(2)}.{(time.units % 100).zero_pad(2)}"
 }
 
+pub fn place(rank: Int) -> Str {
+  ["first", "second", "third", "fourth", "fifth", "sixth"][rank - 1]
+}
+
 pub fn angle(amount: Angle) -> Text {
   if amount == 0 { return "Straight" }
   "{tenths(amount.abs())}° {if amount < 0 { "left" } else { "right" }}"

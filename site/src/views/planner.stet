@@ -14,7 +14,11 @@ pub view Planner() {
   <aside class="planner" aria-label="Your plan">
     if game.is_in_cup {
       <header class="heat">
-        <h2>"Heat {game.planned_heat}, {game.planned_track.label}"</h2>
+        <h2>
+          "Plan for "
+          if not game.cup.is_over() { "heat {game.planned_heat}, " }
+          {game.planned_track.label}
+        </h2>
       </header>
     }
     <Aim/>

@@ -4,7 +4,9 @@ import ../coach
 import ../game
 import ../rules/campaign { heat_count }
 import ../rules/medals { Medal, medal_for, next_medal }
+import ../rules/standings { field_of, medal_at, standings_of }
 import ../rules/timing { Seconds }
+import ../words
 
 pub view MedalBadge(medal: Medal) {
   <span class="medal {medal.name}" role="img" aria-label="{medal.label} medal">
@@ -76,9 +78,19 @@ view Standing(time: Seconds) {
   </p>
 }
 
+// A heat that's watched again gives the place that we had after it.
 view HeatTime(heat: Int, time: Seconds) {
-  <h2>"Heat {heat}: {time}"</h2>
-  <p class="summary"><Margin time={time}/></p>
+  live lines = standings_of(field_of(game.cup.ours.up_to(heat), game.rival_teams))
+  own = @lines.first_where(line => line.entrant.team is none)?.placing else return
+
+  <h2>
+    if heat == heat_count and medal_at(own.place) is some(medal) { <MedalBadge medal={medal}/> }
+    "Heat {heat}: {time}"
+  </h2>
+  <p class="summary">
+    <Margin time={time}/>
+    "That puts us {words.place(own.place)}, with {words.total(own.total)}."
+  </p>
 }
 
 view Margin(time: Seconds) {

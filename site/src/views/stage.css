@@ -1,5 +1,5 @@
 .stage { position: relative; min-height: clamp(450px, 100dvh - 290px, 680px); overflow: hidden; border-radius: 14px }
-canvas { position: absolute; width: 100%; height: 100% }
+.picture, canvas { position: absolute; width: 100%; height: 100% }
 
 footer { position: absolute; inset: auto 14px 14px; display: flex; gap: 10px; align-items: end; justify-content: space-between }
 .buttons { display: flex; flex-wrap: wrap; gap: 8px; align-items: end; justify-content: end }
@@ -24,7 +24,7 @@ footer { position: absolute; inset: auto 14px 14px; display: flex; gap: 10px; al
    them, so that the sliders below don't move while one is being dragged. */
 @media (max-width: 1259px) {
   .stage { display: flex; flex-direction: column; height: clamp(540px, 100dvh - 290px, 680px); background: var(--panel) }
-  canvas { position: static; flex: 1; height: 0 }
+  .picture { position: relative; flex: 1; height: 0 }
   footer { position: static; gap: 0 }
   .buttons { flex-direction: column; align-items: stretch; padding: 10px }
   .call { margin: 10px }

@@ -5,12 +5,16 @@ import ../coach
 import ../game
 import ../paint/scene { Scene }
 import ../paint/scenery { props_of }
+import ./podium { Podium }
 import ./result { Briefing, HeatBriefing, Result }
 import ./scoreboard { Scoreboard, Speedometer }
 
 pub view Stage() {
   <section class="stage" aria-label="The track">
-    <Picture/>
+    <div class="picture">
+      <Picture/>
+      if game.is_in_cup and game.cup.is_over() and game.phase == :planning { <Podium/> }
+    </div>
     if game.phase != :planning {
       <Scoreboard/>
       <Speedometer/>
@@ -18,7 +22,7 @@ pub view Stage() {
     <footer>
       <div role="status">
         match game.phase {
-          :planning if game.is_in_cup => <HeatBriefing/>
+          :planning if game.is_in_cup => if not game.cup.is_over() { <HeatBriefing/> }
           :planning => <Briefing/>
           :racing => <Commentary/>
           :over => <Result/>
@@ -60,7 +64,7 @@ view Commentary() {
   if coach.commentary(game.run, game.clock) is some(call) { <p class="call" key={call}>{call}</p> }
 }
 
-type Command = push_off | skip | move_on
+type Command = push_off | skip | move_on | new_cup
 
 // One button both starts and skips a run, so that it keeps the keyboard's focus. A heat can't be
 // taken back, so the player sees its start before they can push off.
@@ -68,6 +72,7 @@ view Buttons() {
   live command: Command = match game.phase {
     :racing => :skip
     :over if game.is_in_cup => :move_on
+    :planning if game.is_in_cup and game.cup.is_over() => :new_cup
     else => :push_off
   }
 
@@ -78,6 +83,7 @@ view Buttons() {
       :push_off => game.push_off()
       :skip => game.skip_to_finish()
       :move_on => game.return_to_start()
+      :new_cup => game.offer_new_cup()
     }
 
     Window.scroll_into_view("scene")
@@ -103,6 +109,7 @@ view Buttons() {
         :skip => "Skip to the finish"
         :move_on if game.cup.is_over() => "To the podium"
         :move_on => "On to heat {game.planned_heat}"
+        :new_cup => "Start a new Cup"
       }
     </button>
   </div>
