@@ -2,6 +2,8 @@ import widgets/dialog
 import widgets/tabs
 import widgets/toasts
 import ./game { Venue }
+import ./rules/cup { Cup }
+import ./rules/logbook { Logbook }
 import ./rules/medals { medal_for }
 import ./rules/tracks { Track }
 import ./views/history { History }
@@ -11,6 +13,10 @@ import ./views/result { MedalBadge }
 import ./views/sound { SoundButton }
 import ./views/stage { Stage }
 import ./views/standings { Standings }
+
+// Only a practice run goes into a logbook, and only asking for a new Cup clears its heats.
+claim never uses Logbook.record except [game.start_practice]
+claim never uses Cup.start_again except [game.offer_new_cup]
 
 const venues: List<Venue> = Track.all.map(track => Venue.practice(track)) + [Venue.cup]
 

@@ -25,13 +25,18 @@ pub const easy_mark = 20
 
 pub fn points_for(mark: Mark) -> Points { max(0, mark - easy_mark) }
 
-// How tired a heat leaves the athletes who ran it.
-fn tiredness_after(heat: Entry) -> Tiredness {
-  claim every seat in 0..seat_count {
+// The rule is written out again here, so that it doesn't rest on the functions that apply it.
+spec fn is_left_by(heat: Entry, legs: Tiredness) -> Bool {
+  every seat in 0..seat_count {
     (athlete, mark) = (heat.plan.order[seat], heat.plan.marks[seat])
     points = heat.crew.tiredness.points(athlete) + if mark > 20 { mark - 20 } else { 0 }
-    result.points(athlete) == if heat.number == 2 or heat.number == 4 { points / 2 } else { points }
+    legs.points(athlete) == if heat.number == 2 or heat.number == 4 { points / 2 } else { points }
   }
+}
+
+// How tired a heat leaves the athletes who ran it.
+fn tiredness_after(heat: Entry) -> Tiredness {
+  claim is_left_by(heat, result)
 
   Tiredness {
     bruno: points_after(heat, :bruno),
@@ -52,7 +57,7 @@ pub type Campaign { pub readonly heats: List<Entry> }
   claim every at, heat in @heats { heat.number == at + 1 }
   // Everyone starts fresh, and each heat's points are added once.
   claim if @heats.size > 0 { @heats[0].crew.tiredness == fresh }
-  claim every at in 1..@heats.size { @heats[at].crew.tiredness == tiredness_after(@heats[at - 1]) }
+  claim every at in 1..@heats.size { is_left_by(@heats[at - 1], @heats[at].crew.tiredness) }
   // Nothing follows a heat with no time.
   claim every at in 1..@heats.size { @heats[at - 1].time() is not none }
 
