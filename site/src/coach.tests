@@ -109,16 +109,20 @@ test "nobody is told to run further if one more meter is slower, or no faster" {
   expect advice(run_of([22, 26, 30, each(32, 34)])).starts_with("That was a bold start. ")
 }
 
+type Few = Int where 0 <= it <= 20
+
 // The first three marks are early ones, so that most of these plans get everyone aboard.
 test "whoever is told to run further can, and gets a faster time by it" (
   choices: Choices,
   last: plan.Mark,
+  points: Few,
 ) {
   set_time_limit(120s)
   var tried = choices.plan()
   for seat, mark in choices.marks[..3].sorted() { tried.set_mark(seat, 5 + mark / 2) }
   tried.set_mark(3, last)
-  run = Run(Course(:meadow), tried)
+  legs = Tiredness { bruno: points, ingrid: points, kofi: points, pip: points }
+  run = Run(Course(:meadow), tried, legs: legs)
   said = advice(run)
 
   var marks = copy tried.marks
@@ -130,7 +134,7 @@ test "whoever is told to run further can, and gets a faster time by it" (
   }
 
   if marks != tried.marks {
-    further = Run(Course(:meadow), plan_of(tried.angle, tried.order, marks))
+    further = Run(Course(:meadow), plan_of(tried.angle, tried.order, marks), legs: legs)
     expect further.time() is some(after) and run.time() is some(before) and after < before
   }
 }

@@ -70,6 +70,7 @@ test "after a track's last heat, the planner is for the next track" {
 }
 
 test "a heat enters no logbook, wins no track medal and makes no link" {
+  set_time_limit(120s)
   tab = open_cup()
   race(tab, plan_of(2, [:pip, :bruno, :ingrid, :kofi], [21, 23, 29, 32]))
   expect times(tab) == ["22.88"] and tab.count(css(".medal")) == 0
@@ -80,6 +81,7 @@ test "a heat enters no logbook, wins no track medal and makes no link" {
 }
 
 test "a heat on the ice hides no practice run that has its number" {
+  set_time_limit(120s)
   tab = open_page()
   race(tab, bold)
   tab.click("The Cup")
@@ -88,6 +90,7 @@ test "a heat on the ice hides no practice run that has its number" {
 }
 
 test "a friend's link opens on its track, and has no part in the Cup" {
+  set_time_limit(120s)
   tab = open_cup()
   tab.visit("/?challenge=meadow_0_bruno-22_ingrid-26_kofi-30_pip-34")
   expect tab.texts(css(".lines li")) == ["your friend"]
@@ -96,6 +99,7 @@ test "a friend's link opens on its track, and has no part in the Cup" {
 }
 
 test "the player is told if the saved Cup can't be read" {
+  set_time_limit(120s)
   tab = open_cup()
   race(tab, bold)
   tab.store(:local, "cup", (tab.stored(:local, "cup") else "").replace("22.96", "22.06"))
@@ -177,4 +181,12 @@ test "a held key or a double click runs just one heat" {
   tab.press("enter")
   tab.double_click("On to heat 2")
   expect tab.is_visible("Heat 2 of 6") and times(tab) == ["24.01"]
+}
+
+test "nothing that's clicked at random breaks a Cup" {
+  set_time_limit(180s)
+  tab = open_cup()
+  race_heats(tab, steady_plans()[..2])
+  tab.set_frame_rate(2)
+  tab.run_random_steps(60)
 }
