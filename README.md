@@ -11,6 +11,15 @@ one has only been tried in Chromium.
     stet test           # runs the tests, which need Node 22.15 or later and Chromium
     stet release        # writes the site to site/dist
 
+## Open questions for the owner
+
+The Cup's ticket doesn't settle these. Each says what the page does today.
+
+1. **Should a heat run if the browser can't save it?** It doesn't, and the page says why, since a reload
+   would undo it. So the Cup can't be played while storage is full or blocked, though practice can.
+2. **Should a damaged Cup cost the best total too?** They're saved together, so both start afresh, with a
+   warning. Only a hand edit or another version of the page causes this.
+
 ## How to play
 
 1. Set the **opening angle**. A groove holds the sled to it for the first 12 m.
@@ -44,13 +53,6 @@ heats you can change that plan, or leave to practice and come back.
 - **Practice always has fresh athletes.** Heats never enter a logbook, win a track's medal or become a
   challenge link.
 
-These must always hold.
-
-- A team's total is exactly the sum of its heats, in hundredths, and stands only if all four were aboard
-  in every one.
-- Each heat is run once. No skip, reload or second tab can undo it or run it again.
-- In a heat, nobody boards beyond their tired limits, and tiredness never touches practice.
-
 ## The rules
 
 These are the brief's.
@@ -62,6 +64,17 @@ These are the brief's.
 | A time stands only with all four aboard. | A run has a time exactly when all four seats are taken and it has all four splits. Each of the four athletes is then aboard, by a jump within their limits. A sled gets a split exactly when it reaches that gate upright. A run that overturns has no time, and without a time there's no medal. | Where the gates stand, how hard a blow overturns the sled, that every run ends in a finish or a crash, and that the page shows a run without a time as "No time", with no medal. |
 | The splits add up exactly, in hundredths of a second. | Each split is a positive whole number of hundredths, and they add up to the time. | That the clock is read at the right instant at each gate, and that the page shows those figures. |
 
+These are the Cup's, and must always hold too.
+
+| Rule | Proved | Only tested |
+|-|-|-|
+| A team's total is exactly the sum of its heats, in hundredths, and stands only if all four were aboard in every one. | A team has a total exactly when each of its heats has a time, and it's their sum. All four athletes were then aboard in each. No heat follows one with no time. | That the page shows that total, and how it's written. |
+| Each heat is run once. No skip, reload or second tab can undo it or run it again. | A heat is run exactly when it's the next one, and leaves the earlier ones as they were. Each heat's points are added once. | That the page saves a heat as it sets off, goes by the newest saved Cup, and asks before it clears one that's under way. |
+| In a heat, nobody boards beyond their tired limits, and tiredness never touches practice. | Heat 1 is run fresh, and each later one with the points that the heat before left. A jump succeeds exactly when it's within reach and no faster than that athlete's tired limit. Every run in a logbook was made by fresh athletes. | What tiredness does to the running speed and the push, and that practice's cards, ghosts and replays are fresh. |
+
+A browser puts no lock on its storage. If two tabs push off within a few milliseconds of each other, the
+later save may win, and a browser that's killed outright may lose its last minute of saves.
+
 These are proved too.
 
 - The best run is the fastest one whose time stands, and a tie goes to the earlier run.
@@ -71,6 +84,13 @@ These are proved too.
 - A plan has each athlete once, and its marks are in range, in order and at least 2 m apart. Moving a
   mark shunts the others no further than it must, and moving an athlete keeps the rest in order.
 - The balance that's worked out for a boarding order is the sled's balance once all four are in.
+- The standings have each team once, lowest total first, and then those who are out, latest exit first.
+  A team's place is one more than the number of lower totals, and its gap is to the lowest.
+- The rivals are shown as far as the heats that we've run, or to the end if we're out. Keeping back the
+  heat that's on the ice is only tested.
+- A six-heat total wins gold, silver or bronze exactly when no, one or two rivals have a lower one.
+- The best total is the lower of this Cup's, if six heats stand, and the best before it. No heat and no
+  new Cup makes it worse.
 
 The proofs cover site/src/rules, and calls that return. They don't show that nothing panics, or that the
 page passes those functions the right values. For a saved run, they hold of the jumps and splits that
@@ -81,13 +101,16 @@ link's plan is run when it's opened, and refused unless its time stands. Each ga
 to be later than the last, and each athlete to jump just once.
 
 Everything else is only tested: the physics, that gold can be won on every track, writing and reading
-links, saving, choosing the run to beat, the coach's advice, and the page's figures, chart and picture.
+links, saving, choosing the run to beat, the coach's advice, each heat's track, the rivals' plans, and
+the page's figures, chart, picture and podium.
 Generated plans are compared, step by step, with a plain model of a run, which shares the forces on the
-sled with the real code. Tests check when each sound is due, but nobody has listened to them.
+sled with the real code. Generated Cups are compared with a plain account of the points and the total.
+Tests check when each sound is due, but nobody has listened to them.
 
 These were decided here, where the brief is silent.
 
-- Nothing is random, so a plan always gives the same run.
+- Nothing is random, so the same plan and points always give the same run, and the rivals take the same
+  times in every Cup.
 - Marks are whole meters from 10 to 56, at least 2 m apart, in the boarding order. Moving one shunts
   any that are in its way, and reordering the athletes leaves the marks with the seats.
 - Each athlete gets one jump, and a miss leaves their seat empty. Gaps are rounded up to a centimeter
@@ -101,6 +124,15 @@ These were decided here, where the brief is silent.
 - The coach says to run further only if one more meter is allowed and gives a faster time.
 - The scoreboard says so when the run that it compares with had no time.
 - A link holds a plan and no time, so the friend's page works the time out for itself.
+- Practice and the Cup share each track's plan. Once a heat is over, the planner and its cards are for the
+  next one, while the bars show the last heat's jumps against the limits that it had.
+- A heat's result leads to the next heat's start, and never straight to Push off. A held Enter presses
+  that button just once in the Cup.
+- A heat is hidden only in the tab that's watching it. Reloading, leaving or watching another heat ends
+  the wait, and a second tab shows it at once.
+- Nobody has a place before heat 1. Among teams that are level, ours is listed first.
+- A Cup is under way from the moment that heat 1 sets off until its last heat is over. A six-heat total
+  is kept as the best even if it won no medal.
 
 The owner has settled these.
 
@@ -115,15 +147,17 @@ The owner has settled these.
 ## The code
 
 - site/src/rules has the rules and the physics, with no vars or views. run.stet works out a whole run
-  from a plan, and the page plays that back.
+  from a plan, and the page plays that back. campaign.stet takes any team through the Cup, and
+  standings.stet ranks them.
 - site/src/game.stet has the page's state, site/src/views its parts, and site/src/paint all that's
   drawn on the two canvases.
-- A logbook keeps each run's plan and times, and works out its line again. So a change to the physics
-  or to a track needs a new storage key for the logbooks, and new medal times. A test replays
-  seven saved runs, from site/src/rules/golden, to notice such a change.
+- A logbook or a Cup keeps each run's plan, points and times, and works out its line again. The rivals'
+  heats aren't saved at all. So a change to the physics or to a track needs new storage keys for the
+  logbooks and the Cup, and new medal times. A test replays seven saved runs, from
+  site/src/rules/golden, to notice such a change.
 
-The page uses Stet's look, icons, tabs, toasts, sortable list and data table. It leaves out three
-parts that might have fitted. extra/zoomable isn't used because the chart always shows the whole track,
-and a click on it starts a replay. widgets/dialog isn't used for the result, since the plan should stay
-in reach while you read it. widgets/shortcuts isn't used because there's just one main command, whose
+The page uses Stet's look, icons, tabs, toasts, dialog, sortable list and data table. It leaves out three
+parts where they might have fitted. extra/zoomable isn't used because the chart always shows the whole track,
+and a click on it starts a replay. widgets/dialog isn't used for the result or the podium, since the
+plan and the standings should stay in reach. widgets/shortcuts isn't used because there's just one main command, whose
 button keeps the focus from one run to the next.
