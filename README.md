@@ -156,8 +156,8 @@ The owner has settled these.
   logbooks and the Cup, and new medal times. A test replays seven saved runs, from
   site/src/rules/golden, to notice such a change.
 
-The page uses Stet's look, icons, tabs, toasts, dialog, sortable list and data table. It leaves out three
-parts where they might have fitted. extra/zoomable isn't used because the chart always shows the whole track,
-and a click on it starts a replay. widgets/dialog isn't used for the result or the podium, since the
-plan and the standings should stay in reach. widgets/shortcuts isn't used because there's just one main command, whose
-button keeps the focus from one run to the next.
+The page uses Stet's look, icons, tabs, toasts, dialog, sortable list and data table. It leaves out
+three parts where they might have fitted. extra/zoomable isn't used because the chart always shows the
+whole track, and a click on it starts a replay. widgets/dialog isn't used for the result or the podium,
+since the plan and the standings should stay in reach. widgets/shortcuts isn't used because there's just
+one main command, whose button keeps the focus from one run to the next.

@@ -165,6 +165,7 @@ fn Run.race(edit self, course: Course) {
   sled.slide(course.at(sled.distance), @load(), push, tick)
   sled.follow_groove(@plan.angle)
   for seat in 0..seat_count {
+    // Everyone in an earlier seat who has reached their mark has jumped.
     invariant every earlier in 0..seat {
       @crew.places[earlier] != :empty or not has_reached(sled, gaps[earlier], @plan.marks[earlier])
     }
