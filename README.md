@@ -13,12 +13,11 @@ one has only been tried in Chromium.
 
 ## Open questions for the owner
 
-The Cup's ticket doesn't settle these. Each says what the page does today.
+The records' ticket doesn't settle this. It says what the page does today.
 
-1. **Should a heat run if the browser can't save it?** It doesn't, and the page says why, since a reload
-   would undo it. So the Cup can't be played while storage is full or blocked, though practice can.
-2. **Should a damaged Cup cost the best total too?** They're saved together, so both start afresh, with a
-   warning. Only a hand edit or another version of the page causes this.
+1. **Can a run with no time set a section record?** It can't, whether someone was left behind or the sled
+   overturned further down. A time stands only with all four aboard, and the dream time would otherwise
+   count splits that the whole team may never match. So a quick split in such a run is listed, but unmarked.
 
 ## How to play
 
@@ -31,6 +30,19 @@ The Cup's ticket doesn't settle these. Each says what the page does today.
 
 Each of the three tracks has medal times and a logbook, from which you can watch a run again, compare
 with it, or take up its plan. **Challenge a friend** copies a link to your best run.
+
+## Section records
+
+Each track has a **record** for Start, Upper, Middle and Lower: the best split there in any practice run
+whose time stands. A tie stays with the earlier run. The **dream time** is the sum of the four.
+
+- **Above the logbook** are the records, the runs that set them, and how far the dream time is under the
+  best time. The logbook marks each split that holds a record, and a result card names those that its
+  run holds now. A new run changes none of this until it's over.
+- **Records last.** They survive a reload, and stay when their run drops out of a full logbook. The runs
+  in a logbook that was saved before there were records count too.
+- **The dream time is only something to aim for.** It wins no medal, and isn't the best time, a ghost or
+  a link. Cup heats and a friend's run set no records, and the Cup shows none.
 
 ## The Cup
 
@@ -143,6 +155,9 @@ The owner has settled these.
 - If the sled overturns in the same fiftieth of a second as it passes a gate, that split is lost.
 - An athlete's push fades out at twice their reach, so they can push a sled that they can't board.
 - Use plan has no undo.
+- A heat that the browser can't save doesn't set off, and the page says why, since a reload would undo
+  it. So the Cup can't be played while storage is full or blocked, though practice can.
+- A damaged Cup costs the best total too. They're saved together, so both start afresh, with a warning.
 
 ## The code
 
