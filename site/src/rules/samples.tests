@@ -19,6 +19,15 @@ pub fn golden_plan() -> Plan {
   plan_of(-24, [:ingrid, :bruno, :kofi, :pip], [19, 25, 34, 45])
 }
 
+// On the glacier, each of these is the fastest of the three in some section.
+pub fn glacier_plans() -> List<Plan> {
+  [
+    with_marks([22, 26, 30, 34]),
+    plan_of(45, usual_order, [22, 26, 30, 34]),
+    plan_of(25, [:pip, :bruno, :ingrid, :kofi], [21, 23, 29, 32]),
+  ]
+}
+
 // These are Polar Post's plans for the Cup.
 pub fn steady_plans() -> List<Plan> { List.filled(6, with_marks([20, 22, 24, 26])) }
 
