@@ -3,8 +3,9 @@ import json { Json }
 import ./athletes { Athlete }
 import ./crew { Crew, follows_order, is_aboard }
 import ./plan { Plan }
+import ./records { Records, records_of }
 import ./run { Run }
-import ./timing { Seconds, Timesheet, is_official }
+import ./timing { Seconds, Section, Timesheet, is_official }
 import ./tiredness { fresh }
 
 pub const capacity = 40
@@ -35,8 +36,13 @@ pub fn Entry.time(self) -> Seconds? {
   timing.official_time(@sheet, @crew)
 }
 
-// The oldest entry is first.
-pub type Logbook { pub readonly entries: List<Entry>, pub readonly runs_made: Size }
+// The oldest entry is first. `dropped` has the records among just the runs that have left the book,
+// so that a run which is still on the ice can be left out of the track's records.
+pub type Logbook {
+  pub readonly entries: List<Entry>,
+  pub readonly runs_made: Size,
+  pub readonly dropped: Records? = none,
+}
   claim @entries.size <= capacity
   claim every entry in @entries { entry.number <= @runs_made }
   // Tiredness never touches practice.
@@ -44,6 +50,10 @@ pub type Logbook { pub readonly entries: List<Entry>, pub readonly runs_made: Si
   // allow(slow-guard): The first claim keeps the list short.
   claim every later in 0..@entries.size {
     every earlier in 0..later { @entries[earlier].number < @entries[later].number }
+  }
+  // No record belongs to a run that's yet to be made.
+  claim if @dropped is some(kept) {
+    every section in Section.all { kept.at(section).number <= @runs_made }
   }
 
 pub Logbook is Json
@@ -92,7 +102,7 @@ pub fn Logbook.record(edit self, run: Run, chosen: Int? = none) -> Int {
     best = best_index(@entries)
     var oldest = 0
     while oldest == best or @entries[oldest].number == chosen { oldest += 1 }
-    _ = @entries.remove(oldest)
+    @dropped = records_of([@entries.remove(oldest)], known: @dropped)
   }
 
   @runs_made += 1

@@ -1,6 +1,6 @@
 import json
 import ./course { Course }
-import ./samples { with_marks }
+import ./samples { crashing_plan, glacier_plans, with_marks }
 import ./tracks { Track }
 
 fn run_of(marks: [plan.Mark; 4]) -> Run { Run(Course(:meadow), with_marks(marks)) }
@@ -73,6 +73,53 @@ test "a book agrees with a plain list of runs" (filler: Kind, kinds: Kinds) {
     if to_beat is some(number) and number < kept[0] { kept[0] = number }
     expect book.entries.map(entry => entry.number) == kept
   }
+}
+
+// The first of the lowest splits in a section, among all the runs that were ever made.
+fn plain_record(made: [Run], section: Section) -> records.Record? {
+  splits =
+    made.map(run => if run.time() is none { none } else { run.sheet.splits.get(Int(section)) })
+  lowest = try splits.filter_map(split => split).min()
+  records.Record { split: lowest, number: (try splits.find(lowest)) + 1 }
+}
+
+// Two of these have no time, and the last two tie in some sections.
+const glacier_runs: List<Run> = (
+  [with_marks([22, 26, 30, 56]), crashing_plan(), Plan()]
+    + glacier_plans()
+    + [samples.plan_of(5, samples.usual_order, [22, 26, 30, 34])]
+).map(plan => Run(Course(:glacier), plan))
+
+type Pick = Int where 0 <= it < 7
+type Picks = List<Pick> where it.size <= 12
+
+test "a book's records agree with a plain list of every run, as it fills and overflows" (
+  early: Picks,
+  filler: Pick,
+  late: Picks,
+  chosen: Pick?,
+) {
+  set_time_limit(120s)
+  var book = Logbook(), made = List<Run>()
+  for pick in early + List.filled(40, filler) + late {
+    made.push(glacier_runs[pick])
+    _ = book.record(glacier_runs[pick], chosen: chosen)
+    found = records_of(book.entries, known: book.dropped)
+    for section in Section.all { expect found?.at(section) == plain_record(made, section) }
+  }
+
+  expect json.try_decode<Logbook>(json.encode(book)) == book
+}
+
+test "a saved book isn't read if a record takes no time, or is from a run that wasn't made" {
+  var book = Logbook()
+  (slow, fast) = (run_of([14, 18, 22, 26]), run_of([20, 24, 28, 32]))
+  _ = book.record(slow)
+  for _ in 0..40 { _ = book.record(fast) }
+  (saved, truth) = (json.encode(book), `"split":7.18,"number":1`)
+  expect json.try_decode<Logbook>(saved) == book
+  forgery = each(`"split":0.00,"number":1`, `"split":7.18,"number":42`)
+  expect json.try_decode<Logbook>(saved.replace(truth, forgery)) is none
 }
 
 test "a saved book isn't read if its splits don't add up, or someone boarded who couldn't have" {

@@ -1,12 +1,17 @@
 // A track's section records, and the dream time that they add up to.
+import json { Json }
 import ./logbook { Entry }
 import ./timing { Seconds, Section }
 
 // `number` is the run that set it.
 pub data Record { split: Seconds, number: Int }
+pub Record is Json
 
 // Only a run whose time stands sets records, so a track has all four or none.
 pub type Records { sections: [Record; 4] }
+  claim every record in @sections { record.split > 0.00 }
+
+pub Records is Json
 
 pub fn Records.at(self, section: Section) -> Record { @sections[Int(section)] }
 
