@@ -11,6 +11,7 @@
   --faint: #a3b1d1;
   --ahead: #5fe3a1;
   --behind: #ff8f8f;
+  --record: #cdb4ff;
 }
 
 /* The ready-made parts take their surfaces from these. */

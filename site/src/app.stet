@@ -9,6 +9,7 @@ import ./rules/tracks { Track }
 import ./views/history { History }
 import ./views/lines { LineChart }
 import ./views/planner { Planner }
+import ./views/records { SectionRecords }
 import ./views/result { MedalBadge }
 import ./views/sound { SoundButton }
 import ./views/stage { Stage }
@@ -54,6 +55,7 @@ view Page() {
         <Planner/>
         if game.is_in_cup { <Standings/> }
         <LineChart/>
+        if not game.is_in_cup { <SectionRecords/> }
         <History/>
       </tabs.Panel>
     </main>

@@ -10,6 +10,7 @@ import ./rules/cup { Cup }
 import ./rules/logbook { Entry, Logbook, best_of }
 import ./rules/medals { Medal }
 import ./rules/plan { Plan, Seat }
+import ./rules/records { Records, records_of }
 import ./rules/run { Run }
 import ./rules/standings { cup_medal, field_of, standings_of }
 import ./rules/teams { Team, entrant_of }
@@ -107,6 +108,13 @@ live unfinished: Int? = if @phase == :racing and @playback?.is_replay == false {
 pub live entries: List<Entry> = if @is_in_cup { @cup.ours.heats } else { entries_on(@track) }
 pub live noun: Text = if @is_in_cup { "heat" } else { "run" }
 pub live best: Entry? = if @is_in_cup { none } else { best_of(@entries) }
+
+// These come from the same entries as the best run, and so leave out a run that's on the ice.
+pub live records: Records? = if @is_in_cup {
+  none
+} else {
+  records_of(@entries, known: @books.value.get(@track)?.dropped)
+}
 
 pub fn entries_on(ice: Track) -> List<Entry> {
   book = @books.value.get(ice) else return []

@@ -1,0 +1,38 @@
+// The chosen track's section records, and its dream time.
+import ../game
+import ../rules/timing { Seconds, Section }
+
+pub view SectionRecords() {
+  <section class="records">
+    <h2>"Section records"</h2>
+    if game.records is some(records) {
+      <dl>
+        for section in Section.all {
+          record = records.at(section)
+          <div>
+            <dt>{section.label}</dt>
+            <dd class="figure">"{record.split}"</dd>
+            <dd><small>"run {record.number}"</small></dd>
+          </div>
+        }
+        <DreamTime time={records.dream_time()}/>
+      </dl>
+    } else {
+      <p>"No records yet"</p>
+    }
+  </section>
+}
+
+view DreamTime(time: Seconds) {
+  <div class="dream">
+    <dt>"Dream time"</dt>
+    <dd class="figure">"{time}"</dd>
+    if game.best?.time() is some(best) {
+      <dd>
+        <small>
+          if time == best { "level with the best" } else { "{best - time} under the best" }
+        </small>
+      </dd>
+    }
+  </div>
+}

@@ -1,0 +1,158 @@
+import json
+import test_tabs { BrowserTab, css, wait }
+import ../helpers { finish_run, load_plan, open_page, race }
+import ../rules/course { Course }
+import ../rules/logbook { Logbook }
+import ../rules/plan { Plan }
+import ../rules/run { Run }
+import ../rules/samples { crashing_plan, glacier_plans, plan_of, usual_order, with_marks }
+import ../rules/tracks { Track }
+
+with test_tabs
+
+const bold = with_marks([22, 26, 30, 34])
+const reordered = plan_of(2, [:pip, :bruno, :ingrid, :kofi], [21, 23, 29, 32])
+
+fn board(tab: BrowserTab) -> Text { tab.texts(css(".records dd, .records p")).join(", ") }
+
+const first_board = "7.18, run 1, 7.12, run 1, 5.25, run 1, 4.46, run 1, 24.01, level with the best"
+
+const glacier_board =
+  "6.75, run 1, 9.93, run 3, 7.01, run 2, 6.11, run 2, 29.80, 0.16 under the best"
+
+// Opens the glacier with these runs in its logbook.
+fn open_glacier(plans: [Plan]) -> BrowserTab {
+  var book = Logbook()
+  for plan in plans { _ = book.record(Run(Course(:glacier), plan)) }
+  tab = open_page()
+  tab.click("Aurora Glacier")
+  tab.store(:local, "logbooks", json.encode(Map.of([Track.glacier], track => (track, copy book))))
+  tab
+}
+
+test "each record goes to the run with the best split, once that run is over" {
+  set_time_limit(120s)
+  tab = open_page()
+  expect board(tab) == "No records yet"
+  tab.click("Push off")
+  expect board(tab) == "No records yet"
+  tab.click("Skip to the finish")
+  expect board(tab) == first_board
+  expect tab.texts(css(".records dt")) == ["Start", "Upper", "Middle", "Lower", "Dream time"]
+
+  load_plan(tab, bold)
+  tab.click("Push off")
+  wait(22s)
+  expect board(tab) == first_board
+  wait(2s)
+  expect board(tab)
+    == "6.75, run 2, 6.72, run 2, 5.11, run 2, 4.38, run 2, 22.96, level with the best"
+
+  race(tab, reordered)
+  third_board = "6.75, run 2, 6.69, run 3, 5.06, run 3, 4.35, run 3, 22.85, 0.03 under the best"
+  expect board(tab) == third_board
+  tab.click("Watch run 3")
+  expect board(tab) == third_board
+}
+
+test "a tie stays with the earlier run" {
+  set_time_limit(120s)
+  tab = open_page()
+  race(tab, bold)
+  race(tab, plan_of(5, usual_order, [22, 26, 30, 34]))
+  expect board(tab)
+    == "6.75, run 1, 6.71, run 2, 5.11, run 1, 4.38, run 1, 22.95, level with the best"
+}
+
+test "a run with no time sets no record" {
+  set_time_limit(120s)
+  expect board(open_glacier([with_marks([22, 26, 30, 56]), crashing_plan()])) == "No records yet"
+}
+
+test "the dream time wins no medal and isn't the best time, and each track has its own records" {
+  set_time_limit(120s)
+  tab = open_page()
+  tab.click("Aurora Glacier")
+  for plan in glacier_plans() { race(tab, plan, track: :glacier) }
+  expect board(tab) == glacier_board
+  expect tab.count(css("[role=tab] .silver")) == 1 and tab.count(css(".medal.gold")) == 0
+  tab.click("Back to the start")
+  expect tab.texts(css(".briefing p")) == ["Your best here is 29.96"]
+  for name in ["Cowbell Meadow", "Sunset Gorge"] {
+    tab.click(name)
+    expect board(tab) == "No records yet"
+  }
+}
+
+// The last version of the page without records saved this, after the three glacier plans.
+const earlier_books: [u8] = embed "../rules/golden/before_records.json"
+
+test "the runs in a logbook that was saved before there were records count" {
+  set_time_limit(120s)
+  tab = open_page()
+  tab.click("Aurora Glacier")
+  tab.store(:local, "logbooks", earlier_books.utf8_lossy())
+  tab.reload()
+  expect board(tab) == glacier_board and tab.count(css(".toast")) == 0
+}
+
+test "records stay when their runs drop out of a full logbook, and outlast a reload" {
+  set_time_limit(120s)
+  tab = open_glacier(glacier_plans() + List.filled(37, Plan()))
+  for _ in 0..3 {
+    tab.click("Push off")
+    expect board(tab) == glacier_board
+    tab.click("Skip to the finish")
+  }
+
+  expect tab.is_visible("Run 43") and board(tab) == glacier_board
+  tab.reload()
+  expect board(tab) == glacier_board
+  tab.click("Run")
+  expect tab.texts(css(".history .time"))[..2] == ["29.96", "30.74"]
+  expect [1, 2, 3, 4, 5].filter(number => tab.is_visible("Watch run {number}")) == [2, 5]
+}
+
+test "neither a heat nor a friend's run sets a record, and the Cup shows none" {
+  set_time_limit(120s)
+  tab = open_page()
+  finish_run(tab)
+  tab.click("The Cup")
+  race(tab, bold)
+  expect tab.is_visible("Heat 1: 22.96") and tab.count(css(".records")) == 0
+  tab.click("Cowbell Meadow")
+  expect board(tab) == first_board
+  tab.visit("/?challenge=meadow_0_bruno-22_ingrid-26_kofi-30_pip-34")
+  expect tab.texts(css(".briefing p")) == ["Your friend's time to beat is 22.96"]
+  expect board(tab) == first_board
+}
+
+test "while two tabs race at once, each leaves out just its own run" {
+  set_time_limit(120s)
+  (first, second) = (open_page(), open_page())
+  load_plan(first, bold)
+  first.click("Push off")
+  load_plan(second, reordered)
+  second.click("Push off")
+  expect board(first)
+    == "6.78, run 2, 6.69, run 2, 5.06, run 2, 4.35, run 2, 22.88, level with the best"
+  expect board(second)
+    == "6.75, run 1, 6.72, run 1, 5.11, run 1, 4.38, run 1, 22.96, level with the best"
+
+  for tab in [first, second] {
+    tab.click("Skip to the finish")
+    expect board(tab)
+      == "6.75, run 1, 6.69, run 2, 5.06, run 2, 4.35, run 2, 22.85, 0.03 under the best"
+  }
+}
+
+test "the records are above the logbook, and fit a window of any width" {
+  set_time_limit(120s)
+  tab = open_glacier(each(glacier_plans()[..1], glacier_plans()[..]))
+  for width in [320, 641, 1280] {
+    tab.resize(width, 640)
+    panel = tab.bounding_box(css(".records"))
+    expect panel.y + panel.height <= tab.bounding_box(css(".history")).y
+    expect not tab.overflows_horizontally(css("html, .records, .records div"))
+  }
+}
