@@ -61,6 +61,9 @@ small { color: var(--faint); font-size: 0.78rem }
 .ahead { color: var(--ahead) }
 .behind { color: var(--behind) }
 
+/* A record is boxed and bold as well as purple. The box takes no room, since a phone has none. */
+.record { border-radius: 2px; background: var(--record); outline: 2px solid var(--record); color: var(--night); font-weight: 700 }
+
 @media (max-width: 1100px) {
   .masthead hgroup { flex-direction: column }
 }

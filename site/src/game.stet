@@ -14,7 +14,7 @@ import ./rules/records { Records, records_of }
 import ./rules/run { Run }
 import ./rules/standings { cup_medal, field_of, standings_of }
 import ./rules/teams { Team, entrant_of }
-import ./rules/timing { Seconds }
+import ./rules/timing { Seconds, Section }
 import ./rules/tiredness { Tiredness, fresh }
 import ./rules/tracks { Track }
 
@@ -115,6 +115,8 @@ pub live records: Records? = if @is_in_cup {
 } else {
   records_of(@entries, known: @books.value.get(@track)?.dropped)
 }
+
+pub fn records_held_by(number: Int) -> List<Section> { @records?.held_by(number) else [] }
 
 pub fn entries_on(ice: Track) -> List<Entry> {
   book = @books.value.get(ice) else return []

@@ -26,6 +26,13 @@ pub fn Records.dream_time(self) -> Seconds {
   start.split + upper.split + middle.split + lower.split
 }
 
+// The sections in which a run holds the record, from the top of the track down.
+pub fn Records.held_by(self, number: Int) -> List<Section> {
+  claim every section: Section { result.has(section) == (@at(section).number == number) }
+
+  Section.all.filter(section => @at(section).number == number)
+}
+
 // The records once some more runs are counted, in whatever order they come.
 pub fn records_of(entries: [Entry], known: Records? = none) -> Records? {
   var records = known

@@ -67,12 +67,26 @@ pub view History() {
           "time" => <Time entry={entry}/>
           "plan" => <PlanSummary entry={entry}/>
           "actions" => <Actions entry={entry}/>
-          else => <span class="reading">{@table.cell_text(row, field)}</span>
+          else => <Reading
+            text={@table.cell_text(row, field)}
+            is_record={game.records_held_by(entry.number).any(section => section.name == field)}
+          />
         }
       }
     </data_table.Table>
     if @table.page_count > 1 { <data_table.Footer table={@table}/> }
   </section>
+}
+
+view Reading(text: Str, is_record: Bool) {
+  <span
+    class="reading"
+    class.record={is_record}
+    title={if is_record { "Section record" } else { none }}
+  >
+    {text}
+    if is_record { <span class="sr-only">" (record)"</span> }
+  </span>
 }
 
 view Time(entry: Entry) {

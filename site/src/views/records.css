@@ -5,8 +5,8 @@ dl { display: grid; grid-template-columns: repeat(4, 1fr) 1.6fr; gap: 6px; margi
 dl > div { padding: 6px 10px; border-radius: 10px; background: var(--raised) }
 dt, dd { margin: 0 }
 dt { color: var(--faint); font-size: 0.78rem }
-.figure { font-size: 1.2rem; color: var(--record) }
-.dream .figure { font-style: italic; font-weight: 800; color: white }
+.figure { font-size: 1.2rem }
+.dream .figure { font-style: italic; font-weight: 800 }
 
 @media (max-width: 640px) {
   dl { grid-template-columns: repeat(4, 1fr) }

@@ -11,7 +11,7 @@ pub view SectionRecords() {
           record = records.at(section)
           <div>
             <dt>{section.label}</dt>
-            <dd class="figure">"{record.split}"</dd>
+            <dd class="figure"><span class="record">"{record.split}"</span></dd>
             <dd><small>"run {record.number}"</small></dd>
           </div>
         }

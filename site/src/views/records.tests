@@ -14,6 +14,10 @@ const bold = with_marks([22, 26, 30, 34])
 const reordered = plan_of(2, [:pip, :bruno, :ingrid, :kofi], [21, 23, 29, 32])
 
 fn board(tab: BrowserTab) -> Text { tab.texts(css(".records dd, .records p")).join(", ") }
+fn marked(tab: BrowserTab) -> List<Text> { tab.texts(css(".history .record")) }
+fn held(tab: BrowserTab) -> List<Text> { tab.texts(css(".result .held")) }
+
+fn records(splits: [Str]) -> List<Text> { splits.map(split => "{split} (record)") }
 
 const first_board = "7.18, run 1, 7.12, run 1, 5.25, run 1, 4.46, run 1, 24.01, level with the best"
 
@@ -55,6 +59,35 @@ test "each record goes to the run with the best split, once that run is over" {
   expect board(tab) == third_board
 }
 
+test "the logbook marks the splits that hold records, but not while a new run is on the ice" {
+  set_time_limit(120s)
+  tab = open_page()
+  race(tab, bold)
+  load_plan(tab, reordered)
+  tab.click("Push off")
+  expect marked(tab) == records(["6.75", "6.72", "5.11", "4.38"])
+  tab.click("Skip to the finish")
+  expect marked(tab) == records(["6.69", "5.06", "4.35", "6.75"])
+}
+
+test "a result names the records that its run holds now, also when it's watched again" {
+  set_time_limit(120s)
+  tab = open_page()
+  for plan in [Plan(), bold] {
+    race(tab, plan)
+    expect held(tab) == ["Records: Start, Upper, Middle, Lower"]
+  }
+
+  race(tab, reordered)
+  expect held(tab) == ["Records: Upper, Middle, Lower"]
+  tab.click("Watch run 2")
+  tab.click("Skip to the finish")
+  expect held(tab) == ["Record: Start"]
+  tab.click("Watch run 1")
+  tab.click("Skip to the finish")
+  expect held(tab).is_empty() and tab.is_visible("The time stands: 24.01")
+}
+
 test "a tie stays with the earlier run" {
   set_time_limit(120s)
   tab = open_page()
@@ -62,11 +95,15 @@ test "a tie stays with the earlier run" {
   race(tab, plan_of(5, usual_order, [22, 26, 30, 34]))
   expect board(tab)
     == "6.75, run 1, 6.71, run 2, 5.11, run 1, 4.38, run 1, 22.95, level with the best"
+  expect held(tab) == ["Record: Upper"]
+  expect tab.texts(css(".reading"))[..5] == ["2", "6.75", "6.71 (record)", "5.11", "4.38"]
+  expect marked(tab) == records(["6.71", "6.75", "5.11", "4.38"])
 }
 
 test "a run with no time sets no record" {
   set_time_limit(120s)
-  expect board(open_glacier([with_marks([22, 26, 30, 56]), crashing_plan()])) == "No records yet"
+  tab = open_glacier([with_marks([22, 26, 30, 56]), crashing_plan()])
+  expect board(tab) == "No records yet" and marked(tab).is_empty()
 }
 
 test "the dream time wins no medal and isn't the best time, and each track has its own records" {
@@ -111,6 +148,7 @@ test "records stay when their runs drop out of a full logbook, and outlast a rel
   tab.click("Run")
   expect tab.texts(css(".history .time"))[..2] == ["29.96", "30.74"]
   expect [1, 2, 3, 4, 5].filter(number => tab.is_visible("Watch run {number}")) == [2, 5]
+  expect marked(tab) == records(["7.01", "6.11"])
 }
 
 test "neither a heat nor a friend's run sets a record, and the Cup shows none" {
@@ -120,6 +158,9 @@ test "neither a heat nor a friend's run sets a record, and the Cup shows none" {
   tab.click("The Cup")
   race(tab, bold)
   expect tab.is_visible("Heat 1: 22.96") and tab.count(css(".records")) == 0
+
+  // The heat has the same number as the run that holds the records.
+  expect marked(tab).is_empty() and held(tab).is_empty()
   tab.click("Cowbell Meadow")
   expect board(tab) == first_board
   tab.visit("/?challenge=meadow_0_bruno-22_ingrid-26_kofi-30_pip-34")
@@ -146,13 +187,14 @@ test "while two tabs race at once, each leaves out just its own run" {
   }
 }
 
-test "the records are above the logbook, and fit a window of any width" {
+test "the records are above the logbook, and they and its marks fit a window of any width" {
   set_time_limit(120s)
   tab = open_glacier(each(glacier_plans()[..1], glacier_plans()[..]))
   for width in [320, 641, 1280] {
     tab.resize(width, 640)
     panel = tab.bounding_box(css(".records"))
     expect panel.y + panel.height <= tab.bounding_box(css(".history")).y
-    expect not tab.overflows_horizontally(css("html, .records, .records div"))
+    expect not tab.overflows_horizontally(css("html, .records, .records div, .history tbody tr"))
+    for row in tab.bounding_boxes(css(".history tbody tr")) { expect row.height < 130.0 }
   }
 }

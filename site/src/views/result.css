@@ -8,6 +8,7 @@ li { display: flex; gap: 3px; align-items: center; margin: 0 }
 
 h2 { display: flex; gap: 8px; align-items: center; font-size: 1.35rem; font-style: italic; font-weight: 800; letter-spacing: 0 }
 .summary { margin-top: 2px; font-weight: 700 }
+.held { margin-top: 2px; color: var(--record); font-weight: 700 }
 .advice { margin-top: 6px; color: #cdd7ee }
 
 .medal { display: inline-flex; vertical-align: middle }

@@ -5,7 +5,7 @@ import ../game
 import ../rules/campaign { heat_count }
 import ../rules/medals { Medal, medal_for, next_medal }
 import ../rules/standings { field_of, medal_at, standings_of }
-import ../rules/timing { Seconds }
+import ../rules/timing { Seconds, Section }
 import ../words
 
 pub view MedalBadge(medal: Medal) {
@@ -75,6 +75,16 @@ view Standing(time: Seconds) {
     } else {
       "That's gold. Who needs a driver?"
     }
+  </p>
+  if game.run_number is some(number) { <HeldRecords sections={game.records_held_by(number)}/> }
+}
+
+view HeldRecords(sections: [Section]) {
+  if sections.is_empty() { return }
+
+  <p class="held">
+    "{if sections.size == 1 { "Record" } else { "Records" }}: "
+    {sections.map(section => section.label).join(", ")}
   </p>
 }
 
