@@ -3,7 +3,7 @@ import json { Json }
 import ./athletes { Athlete }
 import ./crew { Crew, follows_order, is_aboard }
 import ./plan { Plan }
-import ./records { Records, records_of }
+import ./records { Record, Records, are_records, records_of }
 import ./run { Run }
 import ./timing { Seconds, Section, Timesheet, is_official }
 import ./tiredness { fresh }
@@ -98,16 +98,50 @@ pub fn Logbook.record(edit self, run: Run, chosen: Int? = none) -> Int {
     if before.number == chosen { @entries.has(before) }
   }
 
+  // Whichever run is dropped, a record changes hands only to a faster split whose time stands.
+  claim every section: Section {
+    records_in(self)?.at(section)
+      == record_after(records_in(old self)?.at(section), section, run, result)
+  }
+
+  // No record is ever lost, or gets slower.
+  claim if records_in(old self) is some(before) {
+    records_in(self) is some(after)
+      and every section: Section { after.at(section).split <= before.at(section).split }
+  }
+
+  // Leaving the new run out gives the records as they were, for while it's on the ice.
+  claim every section: Section {
+    records_of(@entries[..@entries.size - 1], known: @dropped)?.at(section)
+      == records_in(old self)?.at(section)
+  }
+
   if @entries.size == capacity {
     best = best_index(@entries)
     var oldest = 0
     while oldest == best or @entries[oldest].number == chosen { oldest += 1 }
     @dropped = records_of([@entries.remove(oldest)], known: @dropped)
+
+    // The run has only moved from the entries to `dropped`, so the track's records are as they
+    // were.
+    prove are_records(records_of(@entries, known: @dropped), old @entries, old @dropped)
+  }
+
+  prove every section: Section {
+    records_of(@entries, known: @dropped)?.at(section) == records_in(old self)?.at(section)
   }
 
   @runs_made += 1
   @entries.push(Entry.of(@runs_made, run))
   @runs_made
+}
+
+spec fn records_in(book: Logbook) -> Records? { records_of(book.entries, known: book.dropped) }
+
+spec fn record_after(held: Record?, section: Section, run: Run, number: Int) -> Record? {
+  if run.time() is none { return held }
+  split = run.sheet.splits[Int(section)]
+  if held is some(record) and record.split <= split { held } else { Record { split, number } }
 }
 
 spec fn is_spared(entries: [Entry], at: Int, chosen: Int?) -> Bool {

@@ -76,11 +76,11 @@ test "a book agrees with a plain list of runs" (filler: Kind, kinds: Kinds) {
 }
 
 // The first of the lowest splits in a section, among all the runs that were ever made.
-fn plain_record(made: [Run], section: Section) -> records.Record? {
+fn plain_record(made: [Run], section: Section) -> Record? {
   splits =
     made.map(run => if run.time() is none { none } else { run.sheet.splits.get(Int(section)) })
   lowest = try splits.filter_map(split => split).min()
-  records.Record { split: lowest, number: (try splits.find(lowest)) + 1 }
+  Record { split: lowest, number: (try splits.find(lowest)) + 1 }
 }
 
 // Two of these have no time, and the last two tie in some sections.
