@@ -87,8 +87,19 @@ These are the Cup's, and must always hold too.
 A browser puts no lock on its storage. If two tabs push off within a few milliseconds of each other, the
 later save may win, and a browser that's killed outright may lose its last minute of saves.
 
+These are the section records', and must always hold too.
+
+| Rule | Proved | Only tested |
+|-|-|-|
+| The dream time is exactly the sum of the four records, in hundredths, and is never slower than the best time. | It's their sum, and no run that the records were worked out from has a faster time. | That the page works out the records and the best time from the same runs, and shows those figures and the gap. |
+| A record never gets slower, however many runs follow. | Adding a run to a logbook loses no record and makes none slower, whichever run is dropped. A record changes hands exactly when the new run's time stands and its split is faster, or is the first. | That records are saved and read back, and that a logbook from before there were records is still read. |
+
 These are proved too.
 
+- Each record is the lowest split among a logbook's runs whose time stands and the record that it has kept
+  from its dropped runs. A tie goes to the earlier run.
+- Leaving out the run that was just added gives the records as they were before it. That the page does so
+  while it's on the ice is only tested, as are the logbook's marks and the result card's names.
 - The best run is the fastest one whose time stands, and a tie goes to the earlier run.
 - A logbook with room drops nothing. A full one drops just one run, the oldest that's neither the
   best so far nor the one that you've chosen to compare with.
@@ -117,6 +128,7 @@ links, saving, choosing the run to beat, the coach's advice, each heat's track, 
 the page's figures, chart, picture and podium.
 Generated plans are compared, step by step, with a plain model of a run, which shares the forces on the
 sled with the real code. Generated Cups are compared with a plain account of the points and the total.
+The records of generated logbooks are compared with a plain list of every run that was made.
 Tests check when each sound is due, but nobody has listened to them.
 
 These were decided here, where the brief is silent.
@@ -132,7 +144,11 @@ These were decided here, where the brief is silent.
 - The browser keeps 40 runs for each track: the newest ones, the best, and the one that you're
   comparing with in this tab. A best that has just been beaten stays until the next run, so that its
   ghost is there to race.
-- Saved data that breaks a rule isn't read, and the page says so and starts afresh.
+- Saved data that breaks a rule isn't read, and the page says so and starts afresh. Records are saved with
+  the logbooks, so they start afresh when those do.
+- A record is boxed and bold in the logbook, and a screen reader hears "(record)" after it.
+- A new run is kept out of the records only in the tab that's watching it, and only while it's in the
+  logbook. Another tab's runs count at once, as they do for the best time.
 - The coach says to run further only if one more meter is allowed and gives a faster time.
 - The scoreboard says so when the run that it compares with had no time.
 - A link holds a plan and no time, so the friend's page works the time out for itself.
@@ -163,7 +179,8 @@ The owner has settled these.
 
 - site/src/rules has the rules and the physics, with no vars or views. run.stet works out a whole run
   from a plan, and the page plays that back. campaign.stet takes any team through the Cup, and
-  standings.stet ranks them.
+  standings.stet ranks them. records.stet works out a track's records from the runs in its logbook, which
+  saves only the records among the runs that it has dropped.
 - site/src/game.stet has the page's state, site/src/views its parts, and site/src/paint all that's
   drawn on the two canvases.
 - A logbook or a Cup keeps each run's plan, points and times, and works out its line again. The rivals'
