@@ -67,71 +67,82 @@ heats you can change that plan, or leave to practice and come back.
 
 ## The rules
 
-These are the brief's.
+Each rule below must always hold. The tables say which part of it is proved, and which is only tested.
+Some gaps are shared by all of them:
+
+- **The page is only tested.** The proofs cover the rules in site/src/rules. They don't show that the page
+  gives those rules the right values, shows their answers, or saves them and reads them back. Nor do they
+  show that nothing panics or hangs.
+- **Saved figures are believed if they keep the rules.** Nothing shows that a saved run's plan really gives
+  its jumps and splits, or that a saved record was really set by a run that has since left the logbook.
+- **The browser can lose a save.** If two tabs push off within a few milliseconds of each other, one run or
+  heat may replace the other. A browser that's killed outright may lose its last minute of saves.
+
+### A run
 
 | Rule | Proved | Only tested |
 |-|-|-|
 | An athlete boards only if the sled is within reach and slow enough to catch. | Each athlete jumps in the fiftieth of a second in which they reach their mark. A jump succeeds exactly when their gap and the sled's speed at that moment are both within their limits. Both figures are rounded up, which neither lets anyone in nor keeps anyone out. | How the gap and the speed build up, and that neither is ever negative. |
 | Missing athletes add no weight. | At every step of the race, the sled slides with its own weight plus that of those aboard, and with their balance. A jump that misses leaves the sled's place and motion as they were. | What that weight and balance do to the ride, how a landing rocks the sled, and that the push is that of those who are still running. |
-| A time stands only with all four aboard. | A run has a time exactly when all four seats are taken and it has all four splits. Each of the four athletes is then aboard, by a jump within their limits. A sled gets a split exactly when it reaches that gate upright. A run that overturns has no time, and without a time there's no medal. | Where the gates stand, how hard a blow overturns the sled, that every run ends in a finish or a crash, and that the page shows a run without a time as "No time", with no medal. |
-| The splits add up exactly, in hundredths of a second. | Each split is a positive whole number of hundredths, and they add up to the time. | That the clock is read at the right instant at each gate, and that the page shows those figures. |
-
-These are the Cup's, and must always hold too.
-
-| Rule | Proved | Only tested |
-|-|-|-|
-| A team's total is exactly the sum of its heats, in hundredths, and stands only if all four were aboard in every one. | A team has a total exactly when each of its heats has a time, and it's their sum. All four athletes were then aboard in each. No heat follows one with no time. | That the page shows that total, and how it's written. |
-| Each heat is run once. No skip, reload or second tab can undo it or run it again. | A heat is run exactly when it's the next one, and leaves the earlier ones as they were. Each heat's points are added once. | That the page saves a heat as it sets off, goes by the newest saved Cup, and asks before it clears one that's under way. |
-| In a heat, nobody boards beyond their tired limits, and tiredness never touches practice. | Heat 1 is run fresh, and each later one with the points that the heat before left. A jump succeeds exactly when it's within reach and no faster than that athlete's tired limit. Every run in a logbook was made by fresh athletes. | What tiredness does to the running speed and the push, and that practice's cards, ghosts and replays are fresh. |
-
-A browser puts no lock on its storage. If two tabs push off within a few milliseconds of each other, the
-later save may win, and a browser that's killed outright may lose its last minute of saves.
-
-These are the section records', and must always hold too.
-
-| Rule | Proved | Only tested |
-|-|-|-|
-| The dream time is exactly the sum of the four records, in hundredths, and is never slower than the best time. | It's their sum, and no run that the records were worked out from has a faster time. | That the page works out the records and the best time from the same runs, and shows those figures and the gap. |
-| A record never gets slower, however many runs follow. | Adding a run to a logbook loses no record and makes none slower, whichever run is dropped. A record changes hands exactly when the new run's time stands and its split is faster, or is the first. | That records are saved and read back, and that a logbook from before there were records is still read. |
+| A time stands only with all four aboard. | A run has a time exactly when all four seats are taken and it has all four splits. Each of the four athletes is then aboard, by a jump within their limits. A sled gets a split exactly when it reaches that gate upright. A run that overturns has no time, and without a time there's no medal. | Where the gates stand, how hard a blow overturns the sled, and that every run ends in a finish or a crash. |
+| The splits add up exactly, in hundredths of a second. | Each split is a positive whole number of hundredths, and they add up to the time. | That the clock is read at the right instant at each gate. |
 
 These are proved too.
 
-- Each record is the lowest split among a logbook's runs whose time stands and the record that it has kept
-  from its dropped runs. A tie goes to the earlier run.
-- Leaving out the run that was just added gives the records as they were before it. That the page does so
-  while it's on the ice is only tested, as are the logbook's marks and the result card's names.
-- The best run is the fastest one whose time stands, and a tie goes to the earlier run.
-- A logbook with room drops nothing. A full one drops just one run, the oldest that's neither the
-  best so far nor the one that you've chosen to compare with.
-- A time wins the best medal whose target it meets, and the next medal is the least that it misses.
 - A plan has each athlete once, and its marks are in range, in order and at least 2 m apart. Moving a
   mark shunts the others no further than it must, and moving an athlete keeps the rest in order.
 - The balance that's worked out for a boarding order is the sled's balance once all four are in.
+- A time wins the best medal whose target it meets. The next medal to aim for is the easiest that it misses.
+- The best run is the fastest one whose time stands, and a tie goes to the earlier run.
+- A logbook with room drops nothing. A full one drops just one run, the oldest that's neither the
+  best so far nor the one that you've chosen to compare with.
+
+### The Cup's heats and standings
+
+| Rule | Proved | Only tested |
+|-|-|-|
+| A team's total is exactly the sum of its heats, in hundredths, and stands only if all four were aboard in every one. | A team has a total exactly when each of its heats has a time, and it's their sum. All four athletes were then aboard in each. No heat follows one with no time. | How a total is written in minutes and seconds. |
+| Each heat is run once. No skip, reload or second tab can undo it or run it again. | A heat is run exactly when it's the next one, and leaves the earlier ones as they were. Each heat's points are added once. | All that concerns a skip, a reload or a second tab: the page adds a heat to the newest saved Cup as it sets off, and takes it back only if that save fails. Also that it asks before it clears a Cup that's under way. |
+| In a heat, nobody boards beyond their tired limits, and tiredness never touches practice. | Heat 1 is run fresh, and each later one with the points that the heat before left. A jump succeeds exactly when it's within reach and no faster than that athlete's tired limit. Every run in a logbook was made by fresh athletes. | What tiredness does to the running speed and the push, and that practice's cards, ghosts and replays are fresh. |
+
+These are proved too.
+
 - The standings have each team once, lowest total first, and then those who are out, latest exit first.
   A team's place is one more than the number of lower totals, and its gap is to the lowest.
-- The rivals are shown as far as the heats that we've run, or to the end if we're out. Keeping back the
-  heat that's on the ice is only tested.
-- A six-heat total wins gold, silver or bronze exactly when no, one or two rivals have a lower one.
-- The best total is the lower of this Cup's, if six heats stand, and the best before it. No heat and no
-  new Cup makes it worse.
+- The standings count the rivals' heats only as far as ours, or to the end if we're out. Hiding the heat
+  that's on the ice is only tested.
+- A six-heat total wins gold if no rival's is lower, silver if one is, and bronze if two are.
+- The best total is the lower of this Cup's, if six heats stand, and the best before it. Running a heat or
+  starting a new Cup never makes it worse. That the earlier best is kept when a heat is hidden or taken
+  back is only tested.
 
-The proofs cover site/src/rules, and calls that return. They don't show that nothing panics, or that the
-page passes those functions the right values. For a saved run, they hold of the jumps and splits that
-were saved, and don't show that its plan really gives those.
+### Records and the dream time
+
+| Rule | Proved | Only tested |
+|-|-|-|
+| A record is the best split of any run whose time stands, and a tie stays with the earlier run. | Each record is the best such split in the logbook, unless one kept from a dropped run beats it. It changes hands exactly when a new run's time stands and its split is faster, or is the first. Leaving that run out gives the records as they were. | That the page leaves out a run that's still on the ice, and that Cup heats and a friend's run set no records. |
+| A record never gets slower, however many runs follow. | Adding a run to a logbook loses no record and makes none slower, whichever run is dropped. | That a logbook from before there were records is still read. |
+| The dream time is exactly the sum of the four records, in hundredths, and is never slower than the best time. | It's their sum, and no run in the logbook has a faster time. | How far it's said to be under the best time. |
+
+The version of the page from before records doesn't keep them. If it saves a run, as after a rollback, every
+track loses the records of runs that have already left its logbook, with no warning.
+
+### Everything else
 
 Some things are checked as the page runs. Saved data is checked against the rules when it's read. A
 link's plan is run when it's opened, and refused unless its time stands. Each gate's reading is checked
 to be later than the last, and each athlete to jump just once.
 
-Everything else is only tested: the physics, that gold can be won on every track, writing and reading
-links, saving, choosing the run to beat, the coach's advice, each heat's track, the rivals' plans, and
-the page's figures, chart, picture and podium.
+The rest is only tested: the physics, that gold can be won on every track, writing and reading
+links, choosing the run to beat, the coach's advice, each heat's track and the rivals' plans.
 Generated plans are compared, step by step, with a plain model of a run, which shares the forces on the
 sled with the real code. Generated Cups are compared with a plain account of the points and the total.
 The records of generated logbooks are compared with a plain list of every run that was made.
 Tests check when each sound is due, but nobody has listened to them.
 
-These were decided here, where the brief is silent.
+### Decisions
+
+These were decided here, where the spec and the tickets are silent.
 
 - Nothing is random, so the same plan and points always give the same run, and the rivals take the same
   times in every Cup.
