@@ -1,6 +1,6 @@
 // Steps for the page tests to share.
 import json
-import test_tabs { BrowserTab, open_tab }
+import test_tabs { BrowserTab, css, open_blank_tab, open_tab }
 import ./rules/campaign { track_of }
 import ./rules/plan { Plan }
 import ./rules/tracks { Track }
@@ -12,6 +12,17 @@ pub fn open_page(address: Str = "/") -> BrowserTab {
   tab.set_frame_rate(4)
   tab
 }
+
+pub fn open_phone() -> BrowserTab {
+  tab = open_blank_tab()
+  tab.add_touch_screen()
+  tab.resize(390, 844)
+  tab.visit("/")
+  tab.set_frame_rate(4)
+  tab
+}
+
+pub fn marks(tab: BrowserTab) -> List<Text> { tab.texts(css(".pusher .figure")) }
 
 // Gives the page a plan, as if it had been made in another tab.
 pub fn load_plan(tab: BrowserTab, plan: Plan, track: Track = :meadow) {

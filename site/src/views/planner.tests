@@ -1,10 +1,9 @@
 import test_tabs { BrowserTab, css, open_tab }
-import ../helpers { finish_run, load_plan, open_cup, race }
+import ../helpers { finish_run, load_plan, marks, open_cup, race }
 import ../rules/samples { plan_of, with_marks }
 
 with test_tabs
 
-fn marks(tab: BrowserTab) -> List<Text> { tab.texts(css(".pusher .figure")) }
 fn order(tab: BrowserTab) -> List<Text> { tab.texts(css(".pusher h3")) }
 
 test "a later mark shunts the ones behind it" {
