@@ -43,3 +43,35 @@ test "a swipe leaves the angle and the result alone, and a tap or a sideways dra
   tab.finger_up()
   expect marks(tab) == ["14 m", "18 m", "33 m", "56 m"]
 }
+
+type Percent = Int where 1 <= it <= 99
+type Drift = Int where -10 <= it <= 10
+
+// The finger wobbles sideways by `wobble` pixels before it sets off, and then goes at a `slant`.
+data Swipe { across: Percent, down: Percent, wobble: Drift, slant: Drift, is_upward: Bool }
+
+// This finds the controls on the page, so it covers any that are added.
+test "no swipe that scrolls the page changes what it shows or has saved" (
+  swipe: Swipe,
+  is_in_cup: Bool,
+) {
+  set_time_limit(120s)
+  tab = open_phone()
+  if is_in_cup { tab.click("The Cup") }
+  finish_run(tab)
+  (before, planner) = (tab.screen(), css(".planner"))
+  corner = tab.bounding_box(planner)
+  for part in tab.bounding_boxes(css(".planner :is(input, .limits)")) {
+    x = part.x - corner.x + part.width * F64(swipe.across) / 100.0
+    y = part.y - corner.y + part.height * F64(swipe.down) / 100.0
+    tab.scroll_by(planner, 0.0, tab.bounding_box(planner).y + y - 500.0)
+    tab.finger_down(planner, x, y)
+    top = tab.bounding_box(planner).y
+    tab.finger_move(planner, x + F64(swipe.wobble), y)
+    end = (x + 8.0 * F64(swipe.slant)).clamp(0.0, corner.width)
+    tab.finger_move(planner, end, if swipe.is_upward { y - 150.0 } else { y + 150.0 })
+    tab.finger_up()
+    expect tab.bounding_box(planner).y != top
+    expect tab.screen() == before and tab.stored(:local, "plans") is none
+  }
+}
