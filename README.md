@@ -148,6 +148,8 @@ These were decided here, where the spec and the tickets are silent.
   times in every Cup.
 - Marks are whole meters from 10 to 56, at least 2 m apart, in the boarding order. Moving one shunts
   any that are in its way, and reordering the athletes leaves the marks with the seats.
+- A swipe that scrolls the page leaves the plan and any result card alone. A finger sets a slider once it's
+  clearly dragging sideways, or else when it's lifted. An athlete's handle drags, and doesn't scroll.
 - Each athlete gets one jump, and a miss leaves their seat empty. Gaps are rounded up to a centimeter
   and speeds to 0.1 km/h, and the page shows the figures that were judged.
 - Touching the lip of a wall costs speed. Hitting it hard overturns the sled, which then has no time.

@@ -11,7 +11,6 @@
 
 section { display: grid; gap: 6px }
 header { display: flex; gap: 8px; align-items: baseline; justify-content: space-between }
-input[type="range"] { width: 100%; margin: 0; --primary: var(--suit, #7fb2ff); --ring: var(--primary) }
 
 .crew { display: grid; gap: clamp(6px, 4dvh - 26px, 14px) }
 .crew :global(li) { padding: 8px 12px 8px 2px; border: 0; border-radius: 10px; background: var(--raised) }

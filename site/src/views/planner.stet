@@ -6,6 +6,7 @@ import ../rules/campaign { easy_mark, points_for }
 import ../rules/crew { planned_balance }
 import ../rules/plan { Seat, earliest_mark, latest_mark, widest_angle }
 import ../words
+import ./slider { Slider }
 
 // A speed gauge starts from 25 km/h, since the sled is faster than that at any mark.
 const gauge_floor = 250
@@ -61,14 +62,13 @@ view Aim() {
       <h2>"Opening angle"</h2>
       <span class="figure" id="angle">{words.angle(game.plan.angle)}</span>
     </header>
-    <input
-      type="range"
-      aria-label="Opening angle"
-      aria-valuetext={words.angle(game.plan.angle)}
-      min={-widest_angle}
-      max={widest_angle}
-      value={Int(game.plan.angle)}
-      on.input={game.aim(value)}
+    <Slider
+      label="Opening angle"
+      reading={words.angle(game.plan.angle)}
+      low={-widest_angle}
+      high={widest_angle}
+      setting={game.plan.angle}
+      on.set={game.aim(value)}
     />
   </section>
 }
@@ -84,14 +84,13 @@ view Pusher(athlete: Athlete) {
       <span class="figure">"{@mark} m"</span>
     </header>
     if game.is_in_cup { <Legs athlete={athlete}/> }
-    <input
-      type="range"
-      aria-label="How far {athlete.label} runs"
-      aria-valuetext="{@mark} meters"
-      min={earliest_mark}
-      max={latest_mark}
-      value={@mark}
-      on.input={game.set_mark(@seat, value)}
+    <Slider
+      label="How far {athlete.label} runs"
+      reading="{@mark} meters"
+      low={earliest_mark}
+      high={latest_mark}
+      setting={@mark}
+      on.set={game.set_mark(@seat, value)}
     />
     <Limits athlete={athlete}/>
   </div>

@@ -1,5 +1,7 @@
+import random
 import test_tabs { BrowserTab, css }
 import ../helpers { finish_run, marks, open_phone }
+import ../rules/athletes { Athlete }
 
 with test_tabs
 
@@ -44,34 +46,51 @@ test "a swipe leaves the angle and the result alone, and a tap or a sideways dra
   expect marks(tab) == ["14 m", "18 m", "33 m", "56 m"]
 }
 
-type Percent = Int where 1 <= it <= 99
-type Drift = Int where -10 <= it <= 10
+// The finger wobbles, and then goes at a slant, but never so far across that it would be a drag.
+fn swipe_anyhow(tab: BrowserTab, part: Str, edit dice: random.Rng) {
+  // This leaves room on the screen to swipe either way.
+  tab.hover(part)
+  tab.scroll_by(part, 0.0, tab.bounding_box(part).y - 400.0)
 
-// The finger wobbles sideways by `wobble` pixels before it sets off, and then goes at a `slant`.
-data Swipe { across: Percent, down: Percent, wobble: Drift, slant: Drift, is_upward: Bool }
+  // A slider's corners are rounded, so a finger can't land on those.
+  box = tab.bounding_box(part)
+  (x, y) = (8.0 + (box.width - 16.0) * dice.float(), 1.0 + (box.height - 2.0) * dice.float())
+  tab.finger_down(part, x, y)
+  tab.finger_move(part, x + 20.0 * (dice.float() - 0.5), y)
+  end = (x + 120.0 * (dice.float() - 0.5)).clamp(0.0, box.width)
+  tab.finger_move(part, end, y + [-150.0, 150.0][dice.below(2)])
+  tab.finger_up()
+  expect tab.bounding_box(part).y != box.y
+}
 
-// This finds the controls on the page, so it covers any that are added.
-test "no swipe that scrolls the page changes what it shows or has saved" (
-  swipe: Swipe,
-  is_in_cup: Bool,
-) {
-  set_time_limit(120s)
+// The swipes are drawn here, since a test with parameters would open a page for each.
+test "no swipe that scrolls the page changes what it shows or has saved" {
+  set_time_limit(180s)
+  (venue, seed) = each(("Cowbell Meadow", 1), ("The Cup", 2))
   tab = open_phone()
-  if is_in_cup { tab.click("The Cup") }
+  tab.click(venue)
   finish_run(tab)
-  (before, planner) = (tab.screen(), css(".planner"))
-  corner = tab.bounding_box(planner)
-  for part in tab.bounding_boxes(css(".planner :is(input, .limits)")) {
-    x = part.x - corner.x + part.width * F64(swipe.across) / 100.0
-    y = part.y - corner.y + part.height * F64(swipe.down) / 100.0
-    tab.scroll_by(planner, 0.0, tab.bounding_box(planner).y + y - 500.0)
-    tab.finger_down(planner, x, y)
-    top = tab.bounding_box(planner).y
-    tab.finger_move(planner, x + F64(swipe.wobble), y)
-    end = (x + 8.0 * F64(swipe.slant)).clamp(0.0, corner.width)
-    tab.finger_move(planner, end, if swipe.is_upward { y - 150.0 } else { y + 150.0 })
-    tab.finger_up()
-    expect tab.bounding_box(planner).y != top
-    expect tab.screen() == before and tab.stored(:local, "plans") is none
+  before = tab.screen()
+  var dice = random.new(seed)
+  for athlete in Athlete.all {
+    (slider, card) = ("How far {athlete.label} runs", css(".pusher.suit-{athlete.name}"))
+    for part in ["Opening angle", slider, slider, card] {
+      swipe_anyhow(tab, part, edit dice)
+      expect tab.screen() == before and tab.stored(:local, "plans") is none
+    }
   }
+}
+
+test "after a swipe, a slider is still set by the keys or the mouse" {
+  (tab, slider) = (open_phone(), "How far Pip runs")
+  middle = tab.bounding_box(slider).width / 2.0
+  swipe_up(tab, slider, 0.9)
+  tab.press_in(slider, "right")
+  expect marks(tab)[3] == "27 m"
+
+  tab.point_at(slider, 2.0 * middle - 2.0, 8.0)
+  tab.pointer_down()
+  tab.point_at(slider, middle, 40.0)
+  tab.pointer_up()
+  expect marks(tab)[3] == "33 m"
 }
