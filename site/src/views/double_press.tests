@@ -1,6 +1,6 @@
 import json
-import test_tabs { BrowserTab, css, wait }
-import ../helpers { finish_run, load_plan, marks, open_cup, open_page, race }
+import test_tabs { BoundingBox, BrowserTab, css, wait }
+import ../helpers { finish_run, load_plan, marks, open_cup, open_page, open_phone, race }
 import ../rules/course { Course }
 import ../rules/logbook { Logbook }
 import ../rules/run { Run }
@@ -46,4 +46,46 @@ test "a double click on Use plan or Watch leaves the marks as that run had them"
   }
 
   expect tab.is_visible("Run 7")
+}
+
+// Scrolls until the button is level with a place in the window, and presses it twice, as near to
+// that place as it reaches. A finger never lands on quite the same spot.
+fn press_twice(tab: BrowserTab, button: Str, over: BoundingBox, is_touch: Bool) {
+  tab.hover(button)
+  tab.scroll_by(button, 0.0, tab.bounding_box(button).y - over.y)
+  box = tab.bounding_box(button)
+  x = (over.x + over.width * 0.7 - box.x).clamp(8.0, box.width - 8.0)
+  if not is_touch {
+    tab.point_at(button, x, 12.0)
+    tab.double_click(button)
+    return
+  }
+
+  tab.finger_down(button, x, 12.0)
+  tab.finger_up()
+  tab.finger_down(css("html"), box.x + x - 5.0, box.y + 15.0 - tab.bounding_box(css("html")).y)
+  tab.finger_up()
+}
+
+// The clock and the splits are left out, since they depend on where the chart was pressed.
+fn state(tab: BrowserTab) -> List<Text> {
+  tab.texts(css(".planner, .buttons, .lines, .history, [aria-selected=true], [aria-pressed=true]"))
+}
+
+test "a double press does what a single one does, whichever control the first brings under it" {
+  set_time_limit(180s)
+  button = each("Watch run 12", "Use the plan of run 12", "Watch this line")
+  is_touch = each(false, true)
+  tab = if is_touch { open_phone() } else { open_page() }
+  if not is_touch { tab.resize(700, 844) }
+  load_twelve_runs(tab)
+  scroll_to_foot(tab)
+  tab.click(button)
+  after_one = state(tab)
+  for control in tab.bounding_boxes(css("input, button")) {
+    if control.y < 0.0 or control.y > 820.0 { continue }
+    wait(1s)
+    press_twice(tab, button, control, is_touch)
+    expect state(tab) == after_one and tab.is_focused(button)
+  }
 }
