@@ -150,6 +150,9 @@ These were decided here, where the spec and the tickets are silent.
   any that are in its way, and reordering the athletes leaves the marks with the seats.
 - A swipe that scrolls the page leaves the plan and any result card alone. A finger sets a slider once it's
   clearly dragging sideways, or else when it's lifted. An athlete's handle drags, and doesn't scroll.
+- If the first half of a double click or tap moves its control away, as Watch, Use plan and the chart do,
+  the second half does nothing. That's a press in about the same place within half a second, or one that
+  the browser counts as a double click.
 - Each athlete gets one jump, and a miss leaves their seat empty. Gaps are rounded up to a centimeter
   and speeds to 0.1 km/h, and the page shows the figures that were judged.
 - Touching the lip of a wall costs speed. Hitting it hard overturns the sled, which then has no time.

@@ -62,8 +62,9 @@ fn press_twice(tab: BrowserTab, button: Str, over: BoundingBox, is_touch: Bool) 
   }
 
   tab.finger_down(button, x, 12.0)
+  top = tab.bounding_box(button).y
   tab.finger_up()
-  tab.finger_down(css("html"), box.x + x - 5.0, box.y + 15.0 - tab.bounding_box(css("html")).y)
+  tab.finger_down(css("html"), box.x + x - 5.0, top + 15.0 - tab.bounding_box(css("html")).y)
   tab.finger_up()
 }
 
@@ -88,4 +89,29 @@ test "a double press does what a single one does, whichever control the first br
     press_twice(tab, button, control, is_touch)
     expect state(tab) == after_one and tab.is_focused(button)
   }
+}
+
+test "a slider that has come under the pointer can be set a moment later" {
+  set_time_limit(120s)
+  tab = open_page()
+  load_twelve_runs(tab)
+  scroll_to_foot(tab)
+  tab.double_click("Use the plan of run 12")
+  wait(600ms)
+  tab.pointer_down()
+  tab.pointer_up()
+  expect marks(tab) == ["22 m", "46 m", "48 m", "50 m"]
+}
+
+test "a double click that closes a question doesn't set the slider behind it" {
+  set_time_limit(120s)
+  tab = open_cup()
+  tab.resize(700, 844)
+  finish_run(tab)
+  tab.click("New Cup")
+  (answer, slider) = (tab.bounding_box("Keep this one"), tab.bounding_box("How far Kofi runs"))
+  tab.scroll_by("Keep this one", 0.0, slider.y - answer.y - 6.0)
+  expect tab.bounding_box("How far Kofi runs").overlaps(answer)
+  tab.double_click("Keep this one")
+  expect marks(tab) == ["14 m", "18 m", "22 m", "26 m"]
 }

@@ -123,6 +123,7 @@ view Actions(entry: Entry) {
       class="ghost small"
       aria-label="Watch {game.noun} {entry.number}"
       on.click={
+        if event.click_count > 1 { return }
         game.replay(entry.number)
         Window.scroll_into_view("scene")
       }

@@ -42,6 +42,7 @@ pub view LineChart() {
 
   // A press by the keyboard has no place on the line, so it plays the run from the start.
   fn watch(event: PointerEvent) {
+    if event.click_count > 1 { return }
     share = if event.click_count == 0 { 0.0 } else { event.x / event.width }
     game.replay(@number else return, from: share * game.track.length)
     Window.scroll_into_view("scene")

@@ -1,5 +1,6 @@
 // A slider that the page can be scrolled from. The browser's own takes a new value as soon as a
 // finger lands on it, so this holds that back until the touch turns out to be a tap or a drag.
+import ./double_press
 
 // A browser has decided whether to scroll by the time that a finger has gone this many pixels.
 const drag_distance = 16.0
@@ -46,7 +47,7 @@ pub view Slider(label: Str, reading: Str, low: Int, high: Int, setting: Int, on.
     on.input={hear(value)}
     on.pointerdown={regrip(if event.touch or event.pen { :undecided(event) } else { :free })}
     on.pointermove={follow(event)}
-    on.pointerup={accept()}
+    on.pointerup={if double_press.is_stray { regrip(:free) } else { accept() }}
     on.pointercancel={regrip(:scrolling)}
     on.touchend={regrip(:free)}
     on.touchcancel={regrip(:free)}
