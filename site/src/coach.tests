@@ -1,3 +1,4 @@
+import ./rules/campaign { Campaign }
 import ./rules/course { Course }
 import ./rules/samples { Choices, crashing_plan, plan_of, with_marks }
 import ./rules/sled
@@ -123,8 +124,15 @@ test "whoever is told to run further can, and gets a faster time by it" (
   tried.set_mark(3, last)
   legs = Tiredness { bruno: points, ingrid: points, kofi: points, pip: points }
   run = Run(Course(:meadow), tried, legs: legs)
-  said = advice(run)
+  advised = as_advised(tried, advice(run))
+  if advised != tried {
+    further = Run(Course(:meadow), advised, legs: legs)
+    expect further.time() is some(after) and run.time() is some(before) and after < before
+  }
+}
 
+// The plan with each meter that the coach has advised.
+fn as_advised(tried: plan.Plan, said: Str) -> plan.Plan {
   var marks = copy tried.marks
   for seat, athlete in tried.order {
     if said.contains("all run further") or said.contains("{athlete.label} could run further") {
@@ -133,8 +141,27 @@ test "whoever is told to run further can, and gets a faster time by it" (
     }
   }
 
-  if marks != tried.marks {
-    further = Run(Course(:meadow), plan_of(tried.angle, tried.order, marks), legs: legs)
-    expect further.time() is some(after) and run.time() is some(before) and after < before
+  plan_of(tried.angle, tried.order, marks)
+}
+
+// These marks are late enough to tire the athletes, and early enough for most heats to stand.
+test "in any Cup, a meter that's advised stands in the next heat, and is faster there" (
+  choices: [Choices; 6],
+) {
+  set_time_limit(120s)
+  var ours = Campaign()
+  for at, choice in choices {
+    var tried = choice.plan()
+    for seat, mark in choice.marks { tried.set_mark(seat, 16 + 3 * seat + mark * (seat + 1) / 12) }
+    heat = at + 1
+    run = ours.run_heat(heat, tried) else break
+    further = as_advised(tried, advice(run))
+    if further == tried { continue }
+
+    expect heat < 6
+    var taken = copy ours, ignored = copy ours
+    (bolder, same) = (taken.run_heat(heat + 1, further), ignored.run_heat(heat + 1, tried))
+    expect bolder?.track == run.track
+    expect bolder?.time() is some(after) and same?.time() is some(before) and after < before
   }
 }
