@@ -55,6 +55,9 @@ heats you can change that plan, or leave to practice and come back.
 - **Athletes tire.** Everyone starts fresh, and after each heat gains a point for each meter of their
   mark beyond 20. After heats 2 and 4, once those are added, the points are halved, rounding down. Each
   point takes 0.1 km/h off the speed that they run at, and off the speed that they can catch.
+- **The coach** says to run further only after heats 1, 3 and 5. The extra meter has to be faster in that
+  heat, and also in the next, where the plan must stand both with it and without it, on the points that the
+  athletes will then have. A heat that's watched again gets the advice that it had.
 - **The rivals** have our athletes' figures and fixed plans, and tire and go out as we do. Our ghost,
   splits and line are compared with Alpine Express's in the same heat.
 - **The standings** show a heat once ours is over. The lowest total leads, and equal totals share a

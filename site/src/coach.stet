@@ -1,6 +1,8 @@
 // What the commentator calls during a run, and what the coach says afterward.
+import ./rules/campaign { Heat, tiredness_after, track_of }
 import ./rules/course { Course }
 import ./rules/crew { Jump }
+import ./rules/logbook { Entry }
 import ./rules/plan { Seat, latest_mark, seat_count }
 import ./rules/run { Run }
 import ./rules/tiredness { Tiredness }
@@ -35,7 +37,8 @@ pub fn mishap(run: Run) -> Text? {
   "{names[..names.size - 1].join(", ")} and {last} were left behind"
 }
 
-pub fn advice(run: Run) -> Text {
+// `heat` is none for a practice run.
+pub fn advice(run: Run, heat: Heat? = none) -> Text {
   if misses(run).first() is some(jump) {
     return "{why_missed(jump, run.crew.tiredness)} Try an earlier mark."
   }
@@ -44,7 +47,7 @@ pub fn advice(run: Run) -> Text {
     return "It swung too hard. Try another angle, or more weight in the nose."
   }
 
-  "{on_the_push(run)} {on_the_ride(run)}"
+  "{on_the_push(run, heat)} {on_the_ride(run)}"
 }
 
 fn misses(run: Run) -> List<Jump> {
@@ -76,17 +79,27 @@ fn is_further_faster(run: Run, first: Seat) -> Bool {
   after < before
 }
 
+// A heat can't be run again, so the meter has to pay in the next one too, on more tired legs.
+fn should_run_further(run: Run, heat: Heat?, first: Seat) -> Bool {
+  if not is_further_faster(run, first) { return false }
+  number = heat else return true
+  next = Heat.of(number + 1) else return false
+  if track_of(next) != run.track { return false }
+  legs = tiredness_after(Entry.of(number, run))
+  is_further_faster(Run(Course(run.track), run.plan, legs: legs), first)
+}
+
 // Only the last athlete can run further without making the sled harder for another to catch.
-fn on_the_push(run: Run) -> Text {
+fn on_the_push(run: Run, heat: Heat?) -> Text {
   (jumps, legs) = (run.crew.places.filter_map(place => place.jump()), run.crew.tiredness)
   if jumps.all(jump => was_easy(jump, legs)) {
-    if not is_further_faster(run, 0) { return "Everyone got in with ease." }
+    if not should_run_further(run, heat, 0) { return "Everyone got in with ease." }
     return "Everyone got in with ease, so they can all run further."
   }
 
   if jumps.last() is some(jump)
       and was_easy(jump, legs)
-      and is_further_faster(run, seat_count - 1) {
+      and should_run_further(run, heat, seat_count - 1) {
     return "{jump.athlete.label} could run further."
   }
 

@@ -155,7 +155,7 @@ test "in any Cup, a meter that's advised stands in the next heat, and is faster 
     for seat, mark in choice.marks { tried.set_mark(seat, 16 + 3 * seat + mark * (seat + 1) / 12) }
     heat = at + 1
     run = ours.run_heat(heat, tried) else break
-    further = as_advised(tried, advice(run))
+    further = as_advised(tried, advice(run, heat: heat))
     if further == tried { continue }
 
     expect heat < 6

@@ -35,7 +35,7 @@ spec fn is_left_by(heat: Entry, legs: Tiredness) -> Bool {
 }
 
 // How tired a heat leaves the athletes who ran it.
-fn tiredness_after(heat: Entry) -> Tiredness {
+pub fn tiredness_after(heat: Entry) -> Tiredness {
   claim is_left_by(heat, result)
 
   Tiredness {

@@ -57,7 +57,7 @@ pub view Result() {
         if game.is_in_cup { " We're out of the Cup." }
       </p>
     }
-    <p class="advice">{coach.advice(game.run)}</p>
+    <p class="advice">{coach.advice(game.run, heat: game.heat)}</p>
   </div>
 }
 
