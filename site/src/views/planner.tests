@@ -1,4 +1,4 @@
-import test_tabs { BrowserTab, css, open_tab }
+import test_tabs { BrowserTab, css, open_tab, wait }
 import ../helpers { finish_run, load_plan, marks, open_cup, race }
 import ../rules/samples { plan_of, with_marks }
 
@@ -96,4 +96,27 @@ test "each athlete keeps their own points when the order changes" {
   tab.type("How far Bruno runs", "15")
   expect tab.texts(css(".legs small + small"))
     == ["Mark adds 0", "Mark adds 3", "Mark adds 9", "Mark adds 12"]
+}
+
+test "a drag that outlasts heat 2 changes only the Meadow's plan, and leaves the result on show" {
+  set_time_limit(120s)
+  (tab, slider) = (open_cup(), "How far Pip runs")
+  finish_run(tab)
+  tab.click("On to heat 2")
+  tab.click("Push off")
+  width = tab.bounding_box(slider).width
+  tab.point_at(slider, width * 0.36, 12.0)
+  tab.pointer_down()
+  tab.point_at(slider, width * 0.5, 12.0)
+  wait(25s)
+  tab.point_at(slider, width * 0.8, 12.0)
+  tab.pointer_up()
+  expect marks(tab) == ["14 m", "18 m", "22 m", "26 m"] and tab.is_visible("Heat 2: 24.02")
+
+  tab.pointer_down()
+  tab.point_at(slider, width, 12.0)
+  tab.pointer_up()
+  expect marks(tab) == ["14 m", "18 m", "22 m", "56 m"] and tab.is_visible("Heat 3 of 6")
+  tab.click("Cowbell Meadow")
+  expect marks(tab) == ["14 m", "18 m", "22 m", "33 m"]
 }
