@@ -1,6 +1,8 @@
 import test_tabs { BrowserTab, css, open_tab, wait }
-import ../helpers { finish_run, load_plan, marks, open_cup, race }
-import ../rules/samples { plan_of, with_marks }
+import ../helpers {
+  finish_run, load_plan, marks, open_cup, open_page, open_phone, race, race_heats,
+}
+import ../rules/samples { plan_of, steady_plans, with_marks }
 
 with test_tabs
 
@@ -119,4 +121,49 @@ test "a drag that outlasts heat 2 changes only the Meadow's plan, and leaves the
   expect marks(tab) == ["14 m", "18 m", "22 m", "56 m"] and tab.is_visible("Heat 3 of 6")
   tab.click("Cowbell Meadow")
   expect marks(tab) == ["14 m", "18 m", "22 m", "33 m"]
+}
+
+fn drag_to(tab: BrowserTab, control: Str, x: F64, is_touch: Bool) {
+  if is_touch { tab.finger_move(control, x, 12.0) } else { tab.point_at(control, x, 12.0) }
+  wait(500ms)
+}
+
+test "whatever is held when the planner moves on to another track, the rest of the drag does nothing" {
+  set_time_limit(180s)
+  (control, goal, x) = each(
+    ("Opening angle", "Opening angle", 200.0),
+    ("How far Kofi runs", "How far Kofi runs", 200.0),
+    ("How far Kofi runs", "How far Kofi runs", 12.0),
+    ("Move Bruno", "Move Kofi", 12.0),
+  )
+  (is_touch, is_by_other_tab) = (each(false, true), each(false, true))
+  tab = if is_touch { open_phone() } else { open_page() }
+  tab.click("The Cup")
+  race_heats(tab, steady_plans()[..3])
+  tab.click("On to heat 4")
+  if not is_by_other_tab { tab.click("Push off") }
+
+  if is_touch {
+    tab.finger_down(control, 12.0, 12.0)
+  } else {
+    tab.point_at(control, 12.0, 12.0)
+    tab.pointer_down()
+  }
+
+  drag_to(tab, goal, x / 2.0, is_touch)
+  if is_by_other_tab {
+    open_page().click("Push off")
+  } else {
+    tab.fire_event("Skip to the finish", "click")
+  }
+
+  expect tab.is_visible("Plan for heat 5, Aurora Glacier")
+  saved = tab.stored(:local, "plans")
+
+  drag_to(tab, goal, x, is_touch)
+  if is_touch { tab.finger_up() } else { tab.pointer_up() }
+  expect tab.stored(:local, "plans") == saved
+  expect order(tab) == ["Bruno", "Ingrid", "Kofi", "Pip"]
+  expect tab.value("Opening angle") == "0" and tab.value("How far Kofi runs") == "22"
+  expect tab.is_visible(css(".result")) != is_by_other_tab
 }
