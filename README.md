@@ -173,6 +173,8 @@ These were decided here, where the spec and the tickets are silent.
 - A link holds a plan and no time, so the friend's page works the time out for itself.
 - Practice and the Cup share each track's plan. Once a heat is over, the planner and its cards are for the
   next one, while the bars show the last heat's jumps against the limits that it had.
+- When the planner moves on to another track, a slider or an athlete that's being held is let go. What the
+  slider had already set stays with the old track, and the athlete isn't moved.
 - A heat's result leads to the next heat's start, and never straight to Push off. A held Enter presses
   that button just once in the Cup.
 - A heat is hidden only in the tab that's watching it. Reloading, leaving or watching another heat ends

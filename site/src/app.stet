@@ -52,7 +52,8 @@ view Page() {
     <main>
       <tabs.Panel id="tracks" class="venue">
         <Stage/>
-        <Planner/>
+        // Each track gets new controls, which ends any drag of the last one's.
+        <Planner key={game.planned_track}/>
         if game.is_in_cup { <Standings/> }
         <LineChart/>
         if not game.is_in_cup { <SectionRecords/> }

@@ -8,14 +8,12 @@ const longest_pause = 500ms
 const finger_spread = 40.0
 const mouse_spread = 8.0
 
-// A control, and where its corner was in the window as it was pressed.
-data Control { element: Element, corner: (F64, F64) }
+// `corner` is where the control was in the window, and `spot` is where the pointer went down.
+data Press { control: Element, corner: (F64, F64), spot: (F64, F64) }
 
-// When and where a press ended.
-data Release { control: Control, time: MonotonicTime, x: F64, y: F64 }
-
-var held: Control? = none
-var last: Release? = none
+var held: Press? = none
+var last: Press? = none
+var released_at = Clock.monotonic()
 
 // Whether the latest press has strayed.
 pub var is_stray = false
@@ -29,18 +27,17 @@ task drop_stray_presses {
 }
 
 fn begin(event: browser.PointerEvent) {
-  @held = control_under(event)
-  @is_stray = follows_on(event) and has_lost_control()
+  @held = press_of(event)
+  is_soon = Clock.monotonic() - @released_at < longest_pause
+  @is_stray = is_soon and is_near(event, @last) and has_lost_control()
 }
 
+// A drag isn't the first half of a double press.
 fn end(event: browser.PointerEvent) {
-  meant = if @is_stray { @last?.control } else { @held }
-  @last = meant.map(control => Release {
-    control,
-    time: Clock.monotonic(),
-    x: event.client_x,
-    y: event.client_y,
-  })
+  @released_at = Clock.monotonic()
+  if not @is_stray {
+    @last = if is_near(event, @held) { @held } else { none }
+  }
 }
 
 // `detail` is the browser's count of clicks in a row, which allows for someone who has chosen a
@@ -52,22 +49,21 @@ fn drop_if_stray(event: MouseEvent) {
   event.stop_propagation()
 }
 
-fn follows_on(event: browser.PointerEvent) -> Bool {
-  before = @last else return false
+fn is_near(event: browser.PointerEvent, press: Press?) -> Bool {
+  (x, y) = press?.spot else return false
   spread = if event.pointer_type == "mouse" { mouse_spread } else { finger_spread }
-  Clock.monotonic() - before.time < longest_pause
-    and max((event.client_x - before.x).abs(), (event.client_y - before.y).abs()) < spread
+  max((event.client_x - x).abs(), (event.client_y - y).abs()) < spread
 }
 
 // The control that was pressed last has moved or gone, and this press isn't on it.
 fn has_lost_control() -> Bool {
-  meant = @last?.control else return false
-  corner_of(meant.element) != meant.corner and not meant.element.contains(@held?.element)
+  first = @last else return false
+  corner_of(first.control) != first.corner and not first.control.contains(@held?.control)
 }
 
-fn control_under(event: Event) -> Control? {
-  element = try event.target?.as<Element>()?.closest("button, input")
-  Control { element, corner: corner_of(element) }
+fn press_of(event: MouseEvent) -> Press? {
+  control = try event.target?.as<Element>()?.closest("button, input")
+  Press { control, corner: corner_of(control), spot: (event.client_x, event.client_y) }
 }
 
 fn corner_of(element: Element) -> (F64, F64) {

@@ -1,8 +1,6 @@
 import test_tabs { BrowserTab, css, open_tab, wait }
-import ../helpers {
-  finish_run, load_plan, marks, open_cup, open_page, open_phone, race, race_heats,
-}
-import ../rules/samples { plan_of, steady_plans, with_marks }
+import ../helpers { finish_run, load_plan, marks, open_cup, open_page, open_phone, race }
+import ../rules/samples { plan_of, with_marks }
 
 with test_tabs
 
@@ -138,9 +136,12 @@ test "whatever is held when the planner moves on to another track, the rest of t
   )
   (is_touch, is_by_other_tab) = (each(false, true), each(false, true))
   tab = if is_touch { open_phone() } else { open_page() }
+
+  // A skip scrolls to the picture, so the planner has to fit on the screen with it.
+  if is_touch { tab.resize(390, 1500) }
   tab.click("The Cup")
-  race_heats(tab, steady_plans()[..3])
-  tab.click("On to heat 4")
+  finish_run(tab)
+  tab.click("On to heat 2")
   if not is_by_other_tab { tab.click("Push off") }
 
   if is_touch {
@@ -157,7 +158,7 @@ test "whatever is held when the planner moves on to another track, the rest of t
     tab.fire_event("Skip to the finish", "click")
   }
 
-  expect tab.is_visible("Plan for heat 5, Aurora Glacier")
+  expect tab.is_visible("Plan for heat 3, Sunset Gorge")
   saved = tab.stored(:local, "plans")
 
   drag_to(tab, goal, x, is_touch)
