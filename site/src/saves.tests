@@ -1,5 +1,10 @@
+import json
 import test_tabs { BrowserTab, css }
 import ./helpers { finish_run, open_page }
+import ./rules/course { Course }
+import ./rules/logbook { Entry }
+import ./rules/run { Run }
+import ./rules/samples { with_marks }
 
 with test_tabs
 
@@ -40,4 +45,58 @@ test "a negative gap in a heat starts a new Cup, and leaves the logbooks alone" 
   expect tab.is_visible("Heat 1 of 6") and not tab.is_visible(runs_warning)
   tab.click("Cowbell Meadow")
   expect tab.texts(css(".history .time")) == ["24.01"]
+}
+
+// These marks tire nobody, so the entry will do for a run or for a heat.
+fn entry(number: Int) -> Text {
+  json.encode(Entry.of(number, Run(Course(:meadow), with_marks([14, 16, 18, 20]))))
+}
+
+// An entry whose splits still add up, though the first is the given number of whole seconds.
+fn with_start(number: Int, seconds: Int) -> Text {
+  sheet = `"splits":[N,0.01,0.01,0.01],"total":N.03}}`.replace("N", "{seconds}")
+  entry(number).cut_text(`"splits"`).0 + sheet
+}
+
+fn book(entries: Str, rest: Str = `"runs_made":2`) -> (Text, Text) {
+  ("logbooks", `[["meadow",{"entries":[` + entries + "]," + rest + `}]]`)
+}
+
+fn cup(heats: Str, best: Str = "null") -> (Text, Text) {
+  ("cup", `{"ours":{"heats":[` + heats + `]},"earlier_best":` + best + `}`)
+}
+
+// Saves that have a figure in each place where no other figure fixes it.
+fn saves_with(figure: Int) -> List<(Text, Text)> {
+  sound = entry(1)
+  (before, some(rest)) = sound.cut_text(`"taken":{"athlete":"pip"`) else panic("Pip boards")
+  miss = before + `"missed":{"athlete":"pip",JUMP}` + (rest.cut('}').1 else "")
+  records = List.filled(4, `{"number":1,"split":N}`.replace("N", "{figure}")).join(",")
+  [
+    book(miss.replace("JUMP", `"speed":999,"gap":` + "{figure}")),
+    book(miss.replace("JUMP", `"gap":999,"speed":` + "{figure}")),
+    book(entry(1), rest: `"runs_made":` + "{figure}"),
+    book(entry(figure)),
+    book(entry(2), rest: `"runs_made":2,"dropped":{"sections":[` + records + `]}`),
+    book(with_start(1, figure)),
+    cup(with_start(1, figure) + "," + with_start(2, figure)),
+    cup(entry(1), best: "{figure}"),
+  ]
+}
+
+// A page test fails at any panic, whether it's in a handler or a view.
+test "whatever figure is saved, the page opens, pushes off, and reads what it then saves" {
+  set_time_limit(180s)
+  figure = each(1, -5, 1_000_000_000, Int(2).pow(56), Int.max_value(), Int.min_value())
+  tab = open_page()
+  for (key, text) in saves_with(figure) {
+    tab.store(:local, key, text)
+    tab.click(css("[role=tab]", showing: if key == "cup" { "The Cup" } else { "Cowbell Meadow" }))
+    if figure == 1 { expect tab.count(css(".toast")) == 0 }
+    expect not tab.has_text(css(".gauge"), "-")
+    finish_run(tab)
+    expect tab.is_visible(css(".result"))
+    tab.reload()
+    expect tab.count(css(".toast")) == 0
+  }
 }
