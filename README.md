@@ -11,14 +11,6 @@ one has only been tried in Chromium.
     stet test           # runs the tests, which need Node 22.15 or later and Chromium
     stet release        # writes the site to site/dist
 
-## Open questions for the owner
-
-The records' ticket doesn't settle this. It says what the page does today.
-
-1. **Can a run with no time set a section record?** It can't, whether someone was left behind or the sled
-   overturned further down. A time stands only with all four aboard, and the dream time would otherwise
-   count splits that the whole team may never match. So a quick split in such a run is listed, but unmarked.
-
 ## How to play
 
 1. Set the **opening angle**. A groove holds the sled to it for the first 12 m.
@@ -85,7 +77,7 @@ Some gaps are shared by all of them:
 
 | Rule | Proved | Only tested |
 |-|-|-|
-| An athlete boards only if the sled is within reach and slow enough to catch. | Each athlete jumps in the fiftieth of a second in which they reach their mark. A jump succeeds exactly when their gap and the sled's speed at that moment are both within their limits. Both figures are rounded up, which neither lets anyone in nor keeps anyone out. | How the gap and the speed build up, and that neither is ever negative. |
+| An athlete boards only if the sled is within reach and slow enough to catch. | Each athlete jumps in the fiftieth of a second in which they reach their mark. A jump succeeds exactly when their gap and the sled's speed at that moment are both within their limits. Both figures are rounded up, which neither lets anyone in nor keeps anyone out. Neither is negative in any jump that's recorded. | How the gap and the speed build up, and that neither is negative before it's rounded. |
 | Missing athletes add no weight. | At every step of the race, the sled slides with its own weight plus that of those aboard, and with their balance. A jump that misses leaves the sled's place and motion as they were. | What that weight and balance do to the ride, how a landing rocks the sled, and that the push is that of those who are still running. |
 | A time stands only with all four aboard. | A run has a time exactly when all four seats are taken and it has all four splits. Each of the four athletes is then aboard, by a jump within their limits. A sled gets a split exactly when it reaches that gate upright. A run that overturns has no time, and without a time there's no medal. | Where the gates stand, how hard a blow overturns the sled, and that every run ends in a finish or a crash. |
 | The splits add up exactly, in hundredths of a second. | Each split is a positive whole number of hundredths, and they add up to the time. | That the clock is read at the right instant at each gate. |
@@ -130,11 +122,23 @@ These are proved too.
 The version of the page from before records doesn't keep them. If it saves a run, as after a rollback, every
 track loses the records of runs that have already left its logbook, with no warning.
 
+### Plans, advice and saves
+
+| Rule | Proved | Only tested |
+|-|-|-|
+| Your plan changes only when you mean to change it, and only on the track that you were planning. | Nothing. | Swipes that scroll, double clicks and taps, and drags that outlast a track. Touch is emulated, and hasn't been tried on a real phone. |
+| If you add the meter that the coach advises, your next run or heat stands, and is faster than it would have been. | Nothing. | The advice is taken in generated runs and Cups. A heat's advice is for the heat that follows it, even if it's watched later. |
+| Whatever is saved, Push off never breaks the page. | No count, gap, speed or run's time that the page records is outside the limits below. | That a save outside them is refused, and that extreme figures cause no panic. |
+
+A save is damaged if a track's count of runs is over **1,000,000,000**, a gap is outside 0 to 999.99 m, a speed
+is outside 0 to 999.9 km/h, or a run, a heat or a record takes over an hour. Once a count is at that limit, which
+takes an edit by hand, that track's runs still set off, but aren't kept and set no records. The page says so.
+
 ### Everything else
 
 Some things are checked as the page runs. Saved data is checked against the rules when it's read. A
 link's plan is run when it's opened, and refused unless its time stands. Each gate's reading is checked
-to be later than the last, and each athlete to jump just once.
+to be later than the last and within the hour, and each athlete to jump just once.
 
 The rest is only tested: the physics, that gold can be won on every track, writing and reading
 links, choosing the run to beat, the coach's advice, each heat's track and the rivals' plans.
@@ -185,10 +189,11 @@ These were decided here, where the spec and the tickets are silent.
 
 The owner has settled these.
 
+- A run with no time sets no section record, so a quick split in one is listed, but unmarked.
 - If any saved run can't be read, all three logbooks start afresh, with a warning. The old text is kept
   in the browser as `logbooks.unread`, but the page can't bring it back.
 - Saved runs aren't checked by running them again, so a time that's edited by hand is believed if it
-  still adds up. An edited gap can be negative, and a run count edited to 2^56 makes Push off fail.
+  still adds up.
 - If the sled overturns in the same fiftieth of a second as it passes a gate, that split is lost.
 - An athlete's push fades out at twice their reach, so they can push a sled that they can't board.
 - Use plan has no undo.

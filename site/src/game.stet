@@ -7,7 +7,7 @@ import ./rules/campaign { Heat, track_of }
 import ./rules/challenge { accept }
 import ./rules/course { Course }
 import ./rules/cup { Cup }
-import ./rules/logbook { Entry, Logbook, best_of }
+import ./rules/logbook { Entry, Logbook, best_of, most_runs }
 import ./rules/medals { Medal }
 import ./rules/plan { Plan, Seat }
 import ./rules/records { Records, records_of }
@@ -313,9 +313,16 @@ fn drop_lost_heat() {
 
 fn start_practice() {
   (started, chosen) = (Run(@course, @plan), copy @pinned)
-  number = @books.change(
-    saved => saved.get_or_insert(started.track, Logbook()).record(started, chosen: chosen)
-  )
+  number = @books.change(saved => {
+    edit book = saved.get_or_insert(started.track, Logbook())
+    if book.runs_made < most_runs { book.record(started, chosen: chosen) } else { most_runs + 1 }
+  })
+
+  // Only an edited count gets this far. Saving a higher one would make every logbook unreadable.
+  if number > most_runs {
+    toasts.show("This run won't be kept, since the logbook can't count any higher.", kind: :warning)
+  }
+
   @playback = Playback { run: started, number, is_replay: false }
   @clock = 0.0
 }

@@ -23,6 +23,7 @@ test "a negative gap or speed, or a count that nobody could reach, starts the lo
   (truth, forgery) = each(
     (`"gap":0`, `"gap":-5`),
     (`"speed":329`, `"speed":-1`),
+    (`"runs_made":1`, `"runs_made":1000000001`),
     (`"runs_made":1`, `"runs_made":72057594037927936`),
   )
 
@@ -45,6 +46,20 @@ test "a negative gap in a heat starts a new Cup, and leaves the logbooks alone" 
   expect tab.is_visible("Heat 1 of 6") and not tab.is_visible(runs_warning)
   tab.click("Cowbell Meadow")
   expect tab.texts(css(".history .time")) == ["24.01"]
+}
+
+test "a logbook counts up to its limit and still opens, and a run beyond that isn't kept" {
+  set_time_limit(120s)
+  tab = open_page()
+  finish_run(tab)
+  edit_save(tab, "logbooks", `"runs_made":1`, `"runs_made":999999999`)
+  finish_run(tab)
+  expect tab.is_visible("Run 1000000000") and tab.count(css(".toast")) == 0
+  finish_run(tab)
+  expect tab.is_visible("The time stands: 24.01")
+  expect tab.is_visible("This run won't be kept, since the logbook can't count any higher.")
+  tab.reload()
+  expect tab.count(css(".history .time")) == 2 and tab.count(css(".toast")) == 0
 }
 
 // These marks tire nobody, so the entry will do for a run or for a heat.
@@ -91,6 +106,7 @@ test "whatever figure is saved, the page opens, pushes off, and reads what it th
   tab = open_page()
   for (key, text) in saves_with(figure) {
     tab.store(:local, key, text)
+    tab.reload()
     tab.click(css("[role=tab]", showing: if key == "cup" { "The Cup" } else { "Cowbell Meadow" }))
     if figure == 1 { expect tab.count(css(".toast")) == 0 }
     expect not tab.has_text(css(".gauge"), "-")

@@ -6,9 +6,25 @@ import ./tiredness { Tiredness, fresh }
 
 pub const empty_sled_kilograms = 210
 
+// Nothing is ever measured as more than these.
+pub const widest_gap = 99_999
+pub const highest_speed = 9999
+
 // How things stood when an athlete left the ice.
-pub data Jump { athlete: Athlete, gap: Centimeters, speed: Speed }
+pub type Jump {
+  pub readonly athlete: Athlete,
+  pub readonly gap: Centimeters,
+  pub readonly speed: Speed,
+}
+  claim 0 <= @gap <= widest_gap and 0 <= @speed <= highest_speed
+
 pub Jump is Json
+
+pub fn Jump.new(athlete: Athlete, gap: Centimeters, speed: Speed) -> Jump {
+  proved require 0 <= gap <= widest_gap and 0 <= speed <= highest_speed
+
+  Jump { athlete, gap, speed }
+}
 
 pub fn Jump.is_within_reach(self) -> Bool { @gap <= @athlete.reach }
 

@@ -1,6 +1,6 @@
 fn boards(athlete: Athlete, gap: Centimeters, speed: Speed, legs: Tiredness = fresh) -> Bool {
   var crew = Crew(legs: legs)
-  crew.try_boarding(0, Jump { athlete, gap, speed })
+  crew.try_boarding(0, Jump(athlete, gap, speed))
   crew.places[0].is_taken()
 }
 
@@ -21,8 +21,8 @@ test "each point takes a tenth of a km/h off what that athlete can catch, and no
 
 test "only those aboard count toward the weight and the balance" {
   var crew = Crew()
-  crew.try_boarding(0, Jump { athlete: :bruno, gap: 500, speed: 0 })
-  crew.try_boarding(1, Jump { athlete: :kofi, gap: 0, speed: 0 })
+  crew.try_boarding(0, Jump(:bruno, 500, 0))
+  crew.try_boarding(1, Jump(:kofi, 0, 0))
   expect crew.kilograms() == 315 and not crew.is_complete()
 
   // Kofi is a third of the weight, so he draws its center a third of the way to his seat.

@@ -10,6 +10,9 @@ import ./tiredness { fresh }
 
 pub const capacity = 40
 
+// At one run a second, this many would take over thirty years.
+pub const most_runs = 1_000_000_000
+
 // A run's line isn't kept, since its plan gives that again.
 pub type Entry {
   pub readonly number: Int,
@@ -44,6 +47,7 @@ pub type Logbook {
   pub readonly dropped: Records? = none,
 }
   claim @entries.size <= capacity
+  claim @runs_made <= most_runs
   claim every entry in @entries { entry.number <= @runs_made }
   // Tiredness never touches practice.
   claim every entry in @entries { entry.crew.tiredness == fresh }
@@ -64,6 +68,7 @@ pub fn Logbook.new() -> Logbook { Logbook { entries: [], runs_made: 0 } }
 // the two whose ghosts the new run may race: the best so far, and the one numbered `chosen`.
 pub fn Logbook.record(edit self, run: Run, chosen: Int? = none) -> Int {
   proved require run.crew.tiredness == fresh
+  proved require @runs_made < most_runs
   claim result == old @runs_made + 1 and @runs_made == result
   claim @entries.last()
     == Entry { number: result, plan: run.plan, crew: run.crew, sheet: run.sheet }

@@ -1,6 +1,6 @@
 // An athlete who's still on the ice. `gap` is how many meters the sled has pulled away from them.
 import ./athletes { Athlete, Speed }
-import ./crew { Jump }
+import ./crew { Jump, highest_speed, widest_gap }
 import ./tiredness { Tiredness }
 
 spec fn is_rounded_up(figure: Int, exact: F64) -> Bool { F64(figure) == exact.ceil() }
@@ -10,7 +10,7 @@ spec fn is_rounded_up(figure: Int, exact: F64) -> Bool { F64(figure) == exact.ce
 pub fn gun_speed(speed: F64) -> Speed {
   claim if 0.0 <= speed <= 250.0 { is_rounded_up(result, speed * 36.0) }
 
-  (speed * 36.0).ceil().to_int_clamped(0, 9999)
+  (speed * 36.0).ceil().to_int_clamped(0, highest_speed)
 }
 
 proof fn gun_keeps_to_limit(speed: F64, limit: Speed) {
@@ -58,9 +58,5 @@ pub fn measure_jump(athlete: Athlete, gap: F64, sled_speed: F64) -> Jump {
     gun_keeps_to_limit(sled_speed, limit)
   }
 
-  Jump {
-    athlete,
-    gap: (gap * 100.0).ceil().to_int_clamped(0, 99_999),
-    speed: gun_speed(sled_speed),
-  }
+  Jump(athlete, (gap * 100.0).ceil().to_int_clamped(0, widest_gap), gun_speed(sled_speed))
 }

@@ -1,9 +1,9 @@
 import ./tiredness { fresh }
 
 test "a gap is rounded up to a centimeter, and a speed to a tenth of a km/h" {
-  expect measure_jump(:pip, 0.0, 0.0) == Jump { athlete: :pip, gap: 0, speed: 0 }
-  expect measure_jump(:pip, 0.5, 10.0) == Jump { athlete: :pip, gap: 50, speed: 360 }
-  expect measure_jump(:pip, 0.501, 10.001) == Jump { athlete: :pip, gap: 51, speed: 361 }
+  expect measure_jump(:pip, 0.0, 0.0) == Jump(:pip, 0, 0)
+  expect measure_jump(:pip, 0.5, 10.0) == Jump(:pip, 50, 360)
+  expect measure_jump(:pip, 0.501, 10.001) == Jump(:pip, 51, 361)
 }
 
 test "a hair past either limit is a miss, and a hair inside both isn't" {

@@ -1,7 +1,7 @@
 // A track's section records, and the dream time that they add up to.
 import json { Json }
 import ./logbook { Entry }
-import ./timing { Seconds, Section }
+import ./timing { Seconds, Section, longest_time }
 
 // `number` is the run that set it.
 pub data Record { split: Seconds, number: Int }
@@ -9,7 +9,7 @@ pub Record is Json
 
 // Only a run whose time stands sets records, so a track has all four or none.
 pub type Records { sections: [Record; 4] }
-  claim every record in @sections { record.split > 0.00 }
+  claim every record in @sections { 0.00 < record.split <= longest_time }
 
 pub Records is Json
 

@@ -15,12 +15,16 @@ pub table Section | label: Str {
 
 pub const gate_count = 4
 
+// No run takes anything like an hour. The limit keeps sums of saved times from overflowing.
+pub const longest_time: Seconds = 3600.00
+
 // The clock is rounded once at each gate, and splits are the differences between those readings.
 // Rounding each split by itself could leave their sum a hundredth or two out.
 pub type Timesheet { pub readonly splits: List<Seconds>, pub readonly total: Seconds }
   claim @splits.sum(split => split.units) == @total.units
   claim @splits.size <= gate_count
   claim every split in @splits { split > 0.00 }
+  claim @total <= longest_time
 
 pub Timesheet is Json
 
@@ -29,7 +33,7 @@ pub fn Timesheet.new() -> Timesheet { Timesheet { splits: [], total: 0.00 } }
 pub fn Timesheet.is_finished(self) -> Bool { @splits.size == gate_count }
 
 pub fn Timesheet.pass_gate(edit self, clock: Seconds) {
-  require not @is_finished() and clock > @total
+  require not @is_finished() and @total < clock <= longest_time
   claim @total == clock
   claim @splits.size == old @splits.size + 1 and @splits[..@splits.size - 1] == old @splits
 

@@ -10,7 +10,7 @@ fn sheet_of(clocks: [Seconds]) -> Timesheet {
 fn crew_with_last_gap(last_gap: Int) -> Crew {
   var crew = Crew()
   for seat, athlete in Athlete.all {
-    crew.try_boarding(seat, Jump { athlete, gap: if seat == 3 { last_gap } else { 0 }, speed: 0 })
+    crew.try_boarding(seat, Jump(athlete, if seat == 3 { last_gap } else { 0 }, 0))
   }
 
   crew
