@@ -7,6 +7,9 @@
   padding: 14px;
   border-radius: 14px;
   background: var(--panel);
+
+  /* A drag that outlasts its slider would otherwise select all of this text. */
+  user-select: none;
 }
 
 section { display: grid; gap: 6px }
