@@ -1,27 +1,25 @@
 import ./rules/campaign { Campaign }
 import ./rules/course { Course }
-import ./rules/samples { Choices, crashing_plan, plan_of, with_marks }
+import ./rules/samples { Choices, crashing_plan, on_meadow, plan_of, with_marks }
 import ./rules/sled
 import ./rules/athletes
 
-fn run_of(marks: [plan.Mark; 4]) -> Run { Run(Course(:meadow), with_marks(marks)) }
-
 test "everyone who was left behind is named" {
-  expect mishap(run_of([14, 18, 22, 26])) is none
-  expect mishap(run_of([22, 26, 30, 56])) == "Pip was left behind"
-  expect mishap(run_of([26, 28, 30, 32])) == "Bruno, Ingrid and Kofi were left behind"
-  expect mishap(run_of([50, 52, 54, 56])) == "The sled went down alone"
+  expect mishap(on_meadow([14, 18, 22, 26])) is none
+  expect mishap(on_meadow([22, 26, 30, 56])) == "Pip was left behind"
+  expect mishap(on_meadow([26, 28, 30, 32])) == "Bruno, Ingrid and Kofi were left behind"
+  expect mishap(on_meadow([50, 52, 54, 56])) == "The sled went down alone"
 }
 
 test "a miss is explained by the limit that was broken" {
-  expect advice(run_of([26, 28, 30, 32]))
+  expect advice(on_meadow([26, 28, 30, 32]))
     == "The sled was doing 43.0 km/h, and Bruno can catch 40.5. Try an earlier mark."
-  expect advice(run_of([20, 36, 38, 40])).contains("m away, and Ingrid can reach 0.90.")
+  expect advice(on_meadow([20, 36, 38, 40])).contains("m away, and Ingrid can reach 0.90.")
 }
 
 test "the coach goes by the tired limits that were judged" {
   legs = Tiredness { bruno: 2, ingrid: 6, kofi: 10, pip: 14 }
-  expect advice(Run(Course(:meadow), with_marks([22, 26, 30, 34]), legs: legs))
+  expect advice(on_meadow([22, 26, 30, 34], legs: legs))
     == "The sled was doing 42.4 km/h, and Kofi can catch 42.0. Try an earlier mark."
 
   // Bruno's jump is an easy one until he's tired.
@@ -32,9 +30,9 @@ test "the coach goes by the tired limits that were judged" {
 }
 
 test "the coach only asks for later jumps where there was room" {
-  expect advice(run_of([14, 18, 22, 26])).starts_with("Everyone got in with ease")
-  expect advice(run_of([18, 26, 32, 34])).starts_with("Pip could run further.")
-  expect advice(run_of([18, 26, 37, 43])).starts_with("That was a bold start.")
+  expect advice(on_meadow([14, 18, 22, 26])).starts_with("Everyone got in with ease")
+  expect advice(on_meadow([18, 26, 32, 34])).starts_with("Pip could run further.")
+  expect advice(on_meadow([18, 26, 37, 43])).starts_with("That was a bold start.")
 }
 
 test "a crash and a scrape are placed in their bends" {
@@ -91,7 +89,7 @@ test "the swing that's blamed is the hardest one before the finish" (
 }
 
 test "nobody is told to run past the last mark" {
-  expect advice(run_of([12, 26, 29, 56])).starts_with("Everyone got in with ease. ")
+  expect advice(on_meadow([12, 26, 29, 56])).starts_with("Everyone got in with ease. ")
   pip_at_end = plan_of(0, [:kofi, :bruno, :ingrid, :pip], [10, 30, 33, 56])
   expect advice(Run(Course(:meadow), pip_at_end)).starts_with("That was a bold start. ")
 }
@@ -105,9 +103,9 @@ test "the team isn't told to run further if one more meter leaves someone behind
 }
 
 test "nobody is told to run further if one more meter is slower, or no faster" {
-  expect [32, 33, 34, 35].map(last => run_of([22, 26, 30, last]).time())
+  expect [32, 33, 34, 35].map(last => on_meadow([22, 26, 30, last]).time())
     == [22.96, 22.96, 22.96, 22.97]
-  expect advice(run_of([22, 26, 30, each(32, 34)])).starts_with("That was a bold start. ")
+  expect advice(on_meadow([22, 26, 30, each(32, 34)])).starts_with("That was a bold start. ")
 }
 
 type Few = Int where 0 <= it <= 20

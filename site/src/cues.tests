@@ -1,8 +1,7 @@
-import ./rules/course { Course }
-import ./rules/samples { with_marks }
+import ./rules/samples { on_meadow, with_marks }
 
 test "each moment sounds once, in its turn" {
-  ride = Run(Course(:meadow), with_marks([22, 26, 30, 56]))
+  ride = on_meadow([22, 26, 30, 56])
   heard = List.filled_by(300, tenth => cues_between(ride, F64(tenth) / 10.0, F64(tenth + 1) / 10.0))
   expect heard.flat_map(cues => cues)
     == [:boarding, :boarding, :boarding, :miss, :gate, :gate, :gate, :finish]

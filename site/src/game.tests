@@ -1,14 +1,12 @@
 import json
 import test_tabs { BrowserTab, css, role, wait }
-import ./helpers { finish_run, load_plan, open_cup, open_page, race, race_heats }
-import ./rules/samples { plan_of, steady_plans, with_marks }
+import ./helpers {
+  edit_save, finish_run, load_plan, marks, open_cup, open_page, points, race, race_heats, splits,
+  times, verdict,
+}
+import ./rules/samples { bold, plan_of, reordered, steady_plans, with_marks }
 
 with test_tabs
-
-const bold = with_marks([22, 26, 30, 34])
-
-fn times(tab: BrowserTab) -> List<Text> { tab.texts(css(".history .time")) }
-fn verdict(tab: BrowserTab) -> List<Text> { tab.texts(css(".result h2, .result .summary")) }
 
 test "a heat is raced against Alpine Express, and tired legs put us out of the next" {
   set_time_limit(120s)
@@ -40,7 +38,7 @@ test "practice between heats is fresh, and a heat is watched again just as it ra
 
   tab.click("The Cup")
   race(tab, with_marks([22, 24, 27, 29]))
-  expect tab.texts(css(".split")) == ["6.81", "6.77", "5.12", "4.40"]
+  expect splits(tab) == ["6.81", "6.77", "5.12", "4.40"]
   tab.click("On to heat 3")
   expect tab.is_visible(role(:img, "The sled on Sunset Gorge"))
 
@@ -59,7 +57,7 @@ test "after a track's last heat, the planner is for the next track" {
   set_time_limit(120s)
   tab = open_cup()
   race_heats(tab, steady_plans()[..2])
-  expect tab.texts(css(".pusher .figure")) == ["14 m", "18 m", "22 m", "26 m"]
+  expect marks(tab) == ["14 m", "18 m", "22 m", "26 m"]
   expect tab.is_visible("Plan for heat 3, Sunset Gorge")
   tab.type("Opening angle", "-10")
   expect tab.is_visible("Heat 3 of 6")
@@ -72,7 +70,7 @@ test "after a track's last heat, the planner is for the next track" {
 test "a heat enters no logbook, wins no track medal and makes no link" {
   set_time_limit(120s)
   tab = open_cup()
-  race(tab, plan_of(2, [:pip, :bruno, :ingrid, :kofi], [21, 23, 29, 32]))
+  race(tab, reordered)
   expect times(tab) == ["22.88"] and tab.count(css(".medal")) == 0
   expect not tab.is_visible("Challenge a friend") and tab.count(css(".actions button")) == 1
   tab.click("Cowbell Meadow")
@@ -102,8 +100,7 @@ test "the player is told if the saved Cup can't be read" {
   set_time_limit(120s)
   tab = open_cup()
   race(tab, bold)
-  tab.store(:local, "cup", (tab.stored(:local, "cup") else "").replace("22.96", "22.06"))
-  tab.reload()
+  edit_save(tab, "cup", "22.96", "22.06")
   expect tab.has_text(css(".toast"), "Your saved Cup couldn't be read")
   expect tab.is_visible("Heat 1 of 6")
 }
@@ -132,7 +129,7 @@ test "a heat that one tab has run can't be run in another" {
   load_plan(first, bold)
   first.click("Push off")
   expect second.is_visible("Heat 2 of 6")
-  expect second.texts(css(".legs strong")) == ["2 points", "6 points", "10 points", "14 points"]
+  expect points(second) == ["2 points", "6 points", "10 points", "14 points"]
 
   // The second tab runs heat 2 while the first is still watching heat 1.
   race(second, with_marks([22, 24, 27, 29]))
@@ -141,7 +138,7 @@ test "a heat that one tab has run can't be run in another" {
   expect verdict(first)[0] == "Heat 1: 22.96" and first.is_visible("On to heat 3")
   for tab in [first, second] {
     expect times(tab) == ["23.10", "22.96"]
-    expect tab.texts(css(".legs strong")) == ["2 points", "5 points", "8 points", "11 points"]
+    expect points(tab) == ["2 points", "5 points", "8 points", "11 points"]
   }
 }
 

@@ -1,8 +1,11 @@
-// Steps for the page tests to share.
+// Steps and questions for the page tests to share.
 import json
 import test_tabs { BrowserTab, css, open_blank_tab, open_tab }
 import ./rules/campaign { track_of }
+import ./rules/course { Course }
+import ./rules/logbook { Logbook }
 import ./rules/plan { Plan }
+import ./rules/run { Run }
 import ./rules/tracks { Track }
 
 // Few frames are drawn, so that waiting through a run is quick.
@@ -23,10 +26,33 @@ pub fn open_phone() -> BrowserTab {
 }
 
 pub fn marks(tab: BrowserTab) -> List<Text> { tab.texts(css(".pusher .figure")) }
+pub fn points(tab: BrowserTab) -> List<Text> { tab.texts(css(".legs strong")) }
+pub fn splits(tab: BrowserTab) -> List<Text> { tab.texts(css(".split")) }
+pub fn times(tab: BrowserTab) -> List<Text> { tab.texts(css(".history .time")) }
+pub fn verdict(tab: BrowserTab) -> List<Text> { tab.texts(css(".result h2, .result .summary")) }
+
+pub fn saved(tab: BrowserTab, key: Str) -> Text {
+  tab.stored(:local, key) else panic("it isn't saved")
+}
+
+// Changes some of a save's text, as a player could by hand, and reloads.
+pub fn edit_save(tab: BrowserTab, key: Str, truth: Str, forgery: Str) {
+  expect saved(tab, key).contains(truth)
+  tab.store(:local, key, saved(tab, key).replace(truth, forgery))
+  tab.reload()
+}
 
 // Gives the page a plan, as if it had been made in another tab.
 pub fn load_plan(tab: BrowserTab, plan: Plan, track: Track = :meadow) {
   tab.store(:local, "plans", json.encode(Map.of([track], key => (key, plan))))
+}
+
+// Gives the page a logbook with a run of each plan, in the same way.
+pub fn load_runs(tab: BrowserTab, plans: [Plan], track: Track = :meadow) {
+  course = Course(track)
+  var book = Logbook()
+  for plan in plans { _ = book.record(Run(course, plan)) }
+  tab.store(:local, "logbooks", json.encode(Map.of([track], key => (key, copy book))))
 }
 
 pub fn finish_run(tab: BrowserTab) {

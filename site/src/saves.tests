@@ -1,22 +1,14 @@
 import json
 import test_tabs { BrowserTab, css }
-import ./helpers { finish_run, open_page }
+import ./helpers { edit_save, finish_run, open_page, times }
 import ./rules/course { Course }
 import ./rules/logbook { Entry }
 import ./rules/run { Run }
-import ./rules/samples { with_marks }
+import ./rules/samples { on_meadow, with_marks }
 
 with test_tabs
 
 const runs_warning = "Your saved runs couldn't be read, so the logbooks start afresh."
-
-fn saved(tab: BrowserTab, key: Str) -> Text { tab.stored(:local, key) else panic("it isn't saved") }
-
-fn edit_save(tab: BrowserTab, key: Str, truth: Str, forgery: Str) {
-  expect saved(tab, key).contains(truth)
-  tab.store(:local, key, saved(tab, key).replace(truth, forgery))
-  tab.reload()
-}
 
 test "a negative gap or speed, or a count that nobody could reach, starts the logbooks afresh" {
   set_time_limit(120s)
@@ -45,7 +37,7 @@ test "a negative gap in a heat starts a new Cup, and leaves the logbooks alone" 
   expect tab.is_visible("Your saved Cup couldn't be read, so it starts afresh, with no best total.")
   expect tab.is_visible("Heat 1 of 6") and not tab.is_visible(runs_warning)
   tab.click("Cowbell Meadow")
-  expect tab.texts(css(".history .time")) == ["24.01"]
+  expect times(tab) == ["24.01"]
 }
 
 test "a logbook counts up to its limit and still opens, and a run beyond that isn't kept" {
@@ -63,9 +55,7 @@ test "a logbook counts up to its limit and still opens, and a run beyond that is
 }
 
 // These marks tire nobody, so the entry will do for a run or for a heat.
-fn entry(number: Int) -> Text {
-  json.encode(Entry.of(number, Run(Course(:meadow), with_marks([14, 16, 18, 20]))))
-}
+fn entry(number: Int) -> Text { json.encode(Entry.of(number, on_meadow([14, 16, 18, 20]))) }
 
 // An entry whose splits still add up, though the first is the given number of whole seconds.
 fn with_start(number: Int, seconds: Int) -> Text {

@@ -1,7 +1,7 @@
 import json
-import ./samples { campaign_of, crashing_plan, plan_of, steady_plans, winning_plans, with_marks }
-
-const bold = with_marks([22, 26, 30, 34])
+import ./samples {
+  bold, campaign_of, crashing_plan, plan_of, reordered, steady_plans, winning_plans, with_marks,
+}
 
 fn times(campaign: Campaign) -> List<Seconds?> { campaign.heats.map(heat => heat.time()) }
 fn points(legs: Tiredness) -> [Int; 4] { [legs.bruno, legs.ingrid, legs.kofi, legs.pip] }
@@ -35,7 +35,7 @@ test "six heats add up, and there's no seventh" {
 }
 
 test "points go to the athlete and not the seat, and an early mark gives none back" {
-  var campaign = campaign_of([plan_of(2, [:pip, :bruno, :ingrid, :kofi], [21, 23, 29, 32])])
+  var campaign = campaign_of([reordered])
   expect campaign.total() == 22.88 and points(campaign.tiredness()) == [3, 9, 12, 1]
   _ = campaign.run_heat(2, with_marks([10, 12, 14, 20]))
   expect points(campaign.tiredness()) == [1, 4, 6, 0]

@@ -1,13 +1,11 @@
 import json
 import ./course { Course }
-import ./samples { crashing_plan, glacier_plans, with_marks }
+import ./samples { crashing_plan, glacier_plans, on_meadow, with_marks }
 import ./tracks { Track }
-
-fn run_of(marks: [plan.Mark; 4]) -> Run { Run(Course(:meadow), with_marks(marks)) }
 
 test "a faster run that's an athlete short isn't the best, and a tie goes to the earlier run" {
   var book = Logbook()
-  (whole, short) = (run_of([14, 18, 22, 26]), run_of([22, 26, 30, 56]))
+  (whole, short) = (on_meadow([14, 18, 22, 26]), on_meadow([22, 26, 30, 56]))
   for run in [whole, short, whole] { _ = book.record(run) }
   expect book.entries[1].sheet.total < book.entries[0].sheet.total
   expect best_of(book.entries)?.number == 1
@@ -15,7 +13,7 @@ test "a faster run that's an athlete short isn't the best, and a tie goes to the
 
 test "a full book keeps its best run and its newest ones" {
   var book = Logbook()
-  (slow, fast) = (run_of([14, 18, 22, 26]), run_of([20, 24, 28, 32]))
+  (slow, fast) = (on_meadow([14, 18, 22, 26]), on_meadow([20, 24, 28, 32]))
   for number in 1..=50 {
     _ = book.record(if number == 2 { copy fast } else { copy slow })
   }
@@ -25,7 +23,7 @@ test "a full book keeps its best run and its newest ones" {
 
 test "a full book keeps the old best while a new one races it, and drops it at the next run" {
   var book = Logbook()
-  (slow, fast) = (run_of([14, 18, 22, 26]), run_of([20, 24, 28, 32]))
+  (slow, fast) = (on_meadow([14, 18, 22, 26]), on_meadow([20, 24, 28, 32]))
   for _ in 0..40 { _ = book.record(slow) }
   _ = book.record(fast)
   expect book.entries[..2].map(entry => entry.number) == [1, 3]
@@ -43,7 +41,7 @@ test "a full book spares both its best run and the chosen one" {
   )
 
   var book = Logbook()
-  (slow, fast) = (run_of([14, 18, 22, 26]), run_of([20, 24, 28, 32]))
+  (slow, fast) = (on_meadow([14, 18, 22, 26]), on_meadow([20, 24, 28, 32]))
   for number in 1..=40 {
     _ = book.record(if number == best { copy fast } else { copy slow })
   }
@@ -61,7 +59,7 @@ fn best_number(made: [Kind]) -> Int? { (try (made.find(:fast) else made.find(:sl
 
 test "a book agrees with a plain list of runs" (filler: Kind, kinds: Kinds) {
   set_time_limit(120s)
-  runs = [run_of([14, 18, 22, 26]), run_of([20, 24, 28, 32]), run_of([22, 26, 30, 56])]
+  runs = [on_meadow([14, 18, 22, 26]), on_meadow([20, 24, 28, 32]), on_meadow([22, 26, 30, 56])]
   var book = Logbook(), made = List<Kind>()
   for kind in List.filled(38, filler) + kinds {
     to_beat = best_number(made)
@@ -113,7 +111,7 @@ test "a book's records agree with a plain list of every run, as it fills and ove
 
 test "a saved book isn't read if a record takes no time, or is from a run that wasn't made" {
   var book = Logbook()
-  (slow, fast) = (run_of([14, 18, 22, 26]), run_of([20, 24, 28, 32]))
+  (slow, fast) = (on_meadow([14, 18, 22, 26]), on_meadow([20, 24, 28, 32]))
   _ = book.record(slow)
   for _ in 0..40 { _ = book.record(fast) }
   (saved, truth) = (json.encode(book), `"split":7.18,"number":1`)
@@ -124,7 +122,7 @@ test "a saved book isn't read if a record takes no time, or is from a run that w
 
 test "a saved book isn't read if its splits don't add up, or someone boarded who couldn't have" {
   var book = Logbook()
-  _ = book.record(run_of([14, 18, 22, 26]))
+  _ = book.record(on_meadow([14, 18, 22, 26]))
   saved = json.encode(book)
   expect json.try_decode<Logbook>(saved) == book
   expect json.try_decode<Logbook>(saved.replace("24.01", "22.01")) is none
@@ -133,13 +131,13 @@ test "a saved book isn't read if its splits don't add up, or someone boarded who
 
 test "a saved book isn't read if anyone in it was tired" {
   var book = Logbook()
-  _ = book.record(run_of([14, 18, 22, 26]))
+  _ = book.record(on_meadow([14, 18, 22, 26]))
   expect json.try_decode<Logbook>(json.encode(book).replace(`"pip":0`, `"pip":1`)) is none
 }
 
 test "a saved book isn't read if someone sits in a seat that the plan gave to another" {
   var book = Logbook()
-  _ = book.record(run_of([14, 18, 22, 26]))
+  _ = book.record(on_meadow([14, 18, 22, 26]))
 
   // Kofi could have made Ingrid's jump, but then he's aboard twice and she isn't aboard at all.
   saved = json.encode(book).replace(`"athlete":"ingrid"`, `"athlete":"kofi"`)

@@ -1,7 +1,7 @@
 import ./course { Course }
 import ./plan { Plan }
 import ./run { Run }
-import ./samples { crashing_plan, glacier_plans, plan_of, usual_order, with_marks }
+import ./samples { bold, crashing_plan, glacier_plans, plan_of, usual_order, with_marks }
 import ./tracks { Track }
 
 fn entries_of(track: Track, plans: [Plan]) -> List<Entry> {
@@ -19,7 +19,7 @@ test "each record is the best split in its section, whichever run it's from" {
 }
 
 test "a tie stays with the earlier run, even if that's counted last" {
-  plans = [with_marks([22, 26, 30, 34]), plan_of(5, usual_order, [22, 26, 30, 34])]
+  plans = [bold, plan_of(5, usual_order, [22, 26, 30, 34])]
   entries = entries_of(:meadow, plans)
   records = each(records_of(entries), records_of(entries[..1], known: records_of(entries[1..])))
   expect figures(records) == [(6.75, 1), (6.71, 2), (5.11, 1), (4.38, 1)]

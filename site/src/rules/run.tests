@@ -1,6 +1,4 @@
-import ./samples { Choices, plan_of, usual_order, with_marks }
-
-fn on_meadow(plan: Plan) -> Run { Run(Course(:meadow), plan) }
+import ./samples { Choices, on_meadow, plan_of, usual_order, with_marks }
 
 test "the first plan gets everyone down every track" {
   track = each(Track.meadow, Track.gorge, Track.glacier)
@@ -9,22 +7,22 @@ test "the first plan gets everyone down every track" {
 
 test "later jumps are faster, until someone is left behind" {
   times = [0, 2, 4, 6, 8, 10].map(later => {
-    on_meadow(with_marks([14 + later, 18 + later, 22 + later, 26 + later])).time()
+    on_meadow([14 + later, 18 + later, 22 + later, 26 + later]).time()
   })
 
   expect times == [24.01, 23.65, 23.38, 23.15, 22.96, none]
 }
 
 test "an athlete can miss by reach alone, or by speed alone" {
-  far = on_meadow(with_marks([20, 36, 38, 40])).crew.places[1]
+  far = on_meadow([20, 36, 38, 40]).crew.places[1]
   expect far is :missed(stretched) and stretched.is_slow_enough(fresh)
 
-  fast = on_meadow(with_marks([26, 28, 30, 32])).crew.places[0]
+  fast = on_meadow([26, 28, 30, 32]).crew.places[0]
   expect fast is :missed(outrun) and outrun.is_within_reach()
 }
 
 test "a sled that's an athlete short is timed, but the time doesn't stand" {
-  run = on_meadow(with_marks([22, 26, 30, 56]))
+  run = on_meadow([22, 26, 30, 56])
   expect run.sheet.is_finished() and run.time() is none
   expect run.crew.kilograms() == 210 + 124 + 92 + 105
 }
@@ -32,10 +30,10 @@ test "a sled that's an athlete short is timed, but the time doesn't stand" {
 test "from a miss onward, the sled rides as if that athlete had never been there" {
   // Without Pip, forward is (900 × 124 + 300 × (92 - 105)) / 531, and right is
   // 200 × (92 - 229) / 531.
-  (plan, kilograms, forward, right) =
-    each((with_marks([22, 26, 30, 56]), 531, 202, -51), (with_marks([50, 52, 54, 56]), 210, 0, 0))
+  (run, kilograms, forward, right) =
+    each((on_meadow([22, 26, 30, 56]), 531, 202, -51), (on_meadow([50, 52, 54, 56]), 210, 0, 0))
   load = Load { kilograms, balance: crew.Balance { forward, right } }
-  (course, run) = (Course(:meadow), on_meadow(plan))
+  course = Course(:meadow)
   missed_at = run.frames.find_where(frame => frame.sled == run.takeoffs[3]?.sled)
     else panic("the miss moved the sled")
 
@@ -55,7 +53,7 @@ test "a sled that turns over keeps its splits so far, and has no time" {
 
 test "the sled leaves the groove on the side that it was aimed at" {
   angle = each(-50, 50)
-  run = on_meadow(plan_of(angle, usual_order, [14, 18, 22, 26]))
+  run = on_meadow([14, 18, 22, 26], angle: angle)
   sled = run.frame_at(run.seconds_to(10.0) else 0.0).sled
 
   // Ten meters at five degrees is 0.875 m across, in a trough whose radius is 2.4 m.

@@ -1,7 +1,10 @@
-// Plans for the tests to share.
+// Plans, runs and campaigns for the tests to share.
 import ./athletes { Athlete }
 import ./campaign { Campaign }
+import ./course { Course }
 import ./plan { Angle, Mark, Plan, Seat }
+import ./run { Run }
+import ./tiredness { Tiredness, fresh }
 
 pub const usual_order: [Athlete; 4] = [:bruno, :ingrid, :kofi, :pip]
 
@@ -10,6 +13,12 @@ pub fn plan_of(angle: Angle, order: [Athlete; 4], marks: [Mark; 4]) -> Plan {
 }
 
 pub fn with_marks(marks: [Mark; 4]) -> Plan { plan_of(0, usual_order, marks) }
+
+// On the meadow, this takes 22.96, and leaves the athletes too tired to do it again.
+pub const bold = with_marks([22, 26, 30, 34])
+
+// On the meadow, this takes 22.88, though its start is slower than the bold plan's.
+pub const reordered = plan_of(2, [:pip, :bruno, :ingrid, :kofi], [21, 23, 29, 32])
 
 // Everyone gets aboard, and then the sled turns over in the glacier's fourth bend.
 pub fn crashing_plan() -> Plan { plan_of(8, [:pip, :kofi, :ingrid, :bruno], [20, 22, 24, 26]) }
@@ -22,7 +31,7 @@ pub fn golden_plan() -> Plan {
 // On the glacier, each of these is the fastest of the three in some section.
 pub fn glacier_plans() -> List<Plan> {
   [
-    with_marks([22, 26, 30, 34]),
+    bold,
     plan_of(45, usual_order, [22, 26, 30, 34]),
     plan_of(25, [:pip, :bruno, :ingrid, :kofi], [21, 23, 29, 32]),
   ]
@@ -41,6 +50,10 @@ pub fn winning_plans() -> List<Plan> {
     plan_of(25, usual_order, [22, 24, 27, 29]),
     plan_of(25, usual_order, [22, 24, 26, 28]),
   ]
+}
+
+pub fn on_meadow(marks: [Mark; 4], angle: Angle = 0, legs: Tiredness = fresh) -> Run {
+  Run(Course(:meadow), plan_of(angle, usual_order, marks), legs: legs)
 }
 
 pub fn campaign_of(plans: [Plan]) -> Campaign {

@@ -1,8 +1,6 @@
 import ./plan { Plan }
-import ./samples { campaign_of, steady_plans, winning_plans, with_marks }
+import ./samples { bold, campaign_of, steady_plans, winning_plans, with_marks }
 import ./teams { Team, entrant_of }
-
-const bold = with_marks([22, 26, 30, 34])
 
 fn all_rivals() -> List<Entrant> { Team.all.map(entrant_of) }
 

@@ -1,23 +1,10 @@
-import json
 import test_tabs { BoundingBox, BrowserTab, css, wait }
-import ../helpers { finish_run, load_plan, marks, open_cup, open_page, open_phone, race }
-import ../rules/course { Course }
-import ../rules/logbook { Logbook }
-import ../rules/run { Run }
-import ../rules/samples { with_marks }
-import ../rules/tracks { Track }
+import ../helpers { finish_run, load_plan, load_runs, marks, open_cup, open_page, open_phone, race }
+import ../rules/samples { bold, with_marks }
 
 with test_tabs
 
 fn scroll_to_foot(tab: BrowserTab) { tab.scroll_by(css(".history h2"), 0.0, 5000.0) }
-
-fn load_twelve_runs(tab: BrowserTab) {
-  ride = Run(Course(:meadow), with_marks([22, 26, 30, 34]))
-  var book = Logbook()
-  for _ in 0..12 { _ = book.record(ride) }
-  tab.store(:local, "logbooks", json.encode(Map.of([Track.meadow], track => (track, copy book))))
-  load_plan(tab, ride.plan)
-}
 
 test "a double click on a heat's Watch replays it, and leaves the next heat's plan alone" {
   set_time_limit(120s)
@@ -37,7 +24,8 @@ test "a double click on a heat's Watch replays it, and leaves the next heat's pl
 test "a double click on Use plan or Watch leaves the marks as that run had them" {
   set_time_limit(120s)
   tab = open_page()
-  load_twelve_runs(tab)
+  load_runs(tab, List.filled(12, bold))
+  load_plan(tab, bold)
   for button in ["Use the plan of run 12", "Watch run 7"] {
     scroll_to_foot(tab)
     tab.double_click(button)
@@ -79,7 +67,8 @@ test "a double press does what a single one does, whichever control the first br
   is_touch = each(false, true)
   tab = if is_touch { open_phone() } else { open_page() }
   if not is_touch { tab.resize(700, 844) }
-  load_twelve_runs(tab)
+  load_runs(tab, List.filled(12, bold))
+  load_plan(tab, bold)
   scroll_to_foot(tab)
   tab.click(button)
   after_one = state(tab)
@@ -94,7 +83,8 @@ test "a double press does what a single one does, whichever control the first br
 test "a slider that has come under the pointer can be set a moment later" {
   set_time_limit(120s)
   tab = open_page()
-  load_twelve_runs(tab)
+  load_runs(tab, List.filled(12, bold))
+  load_plan(tab, bold)
   scroll_to_foot(tab)
   tab.double_click("Use the plan of run 12")
   wait(600ms)

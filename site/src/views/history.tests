@@ -1,19 +1,13 @@
-import json
 import test_tabs { BrowserTab, css, role }
-import ../helpers { finish_run, open_page, race }
-import ../rules/course { Course }
-import ../rules/logbook { Logbook }
-import ../rules/run { Run }
-import ../rules/samples { crashing_plan, with_marks }
-import ../rules/tracks { Track }
+import ../helpers { edit_save, finish_run, load_runs, marks, open_page, race, saved, times }
+import ../rules/plan { Plan }
+import ../rules/samples { bold, crashing_plan, with_marks }
 
 with test_tabs
 
-fn times(tab: BrowserTab) -> List<Text> { tab.texts(css(".history .time")) }
-
 fn after_three_runs() -> BrowserTab {
   tab = open_page()
-  race(tab, with_marks([22, 26, 30, 34]))
+  race(tab, bold)
   race(tab, with_marks([22, 26, 30, 56]))
   race(tab, with_marks([14, 18, 22, 26]))
   tab
@@ -46,7 +40,7 @@ test "an earlier run can be watched, compared with, or planned again" {
   expect tab.texts(css(".margin.ahead")) == ["−0.43", "−0.40", "−0.14", "−0.08"]
 
   tab.click("Use the plan of run 2")
-  expect tab.texts(css(".pusher .figure")) == ["22 m", "26 m", "30 m", "56 m"]
+  expect marks(tab) == ["22 m", "26 m", "30 m", "56 m"]
 }
 
 test "a run that's chosen for comparing on one track isn't chosen on the next" {
@@ -60,23 +54,16 @@ test "a run that's chosen for comparing on one track isn't chosen on the next" {
   expect tab.attribute("Compare with run 1", "aria-pressed") == "false"
 }
 
-// Fills the meadow's logbook with slow runs, and one that's faster.
-fn fill_logbook(tab: BrowserTab, best: Int) {
-  slow = Run(Course(:meadow), with_marks([14, 18, 22, 26]))
-  fast = Run(Course(:meadow), with_marks([18, 22, 26, 30]))
-  var book = Logbook()
-  for number in 1..=40 {
-    _ = book.record(if number == best { copy fast } else { copy slow })
-  }
-
-  tab.store(:local, "logbooks", json.encode(Map.of([Track.meadow], track => (track, copy book))))
+// Enough slow plans to fill a logbook, with a faster one for the run numbered `best`.
+fn forty_plans(best: Int) -> List<Plan> {
+  List.filled_by(40, at => if at + 1 == best { with_marks([18, 22, 26, 30]) } else { Plan() })
 }
 
 test "a new best in a full logbook races the old one, though that's the oldest run" {
   set_time_limit(120s)
   tab = open_page()
-  fill_logbook(tab, 1)
-  race(tab, with_marks([22, 26, 30, 34]))
+  load_runs(tab, forty_plans(1))
+  race(tab, bold)
   expect tab.is_visible("Run 41")
   expect tab.texts(css(".result .summary")) == ["0.42 faster than run 1. Gold is 0.01 away."]
 }
@@ -84,10 +71,10 @@ test "a new best in a full logbook races the old one, though that's the oldest r
 test "a run in a full logbook races the one that was chosen, though that's the oldest" {
   set_time_limit(120s)
   tab = open_page()
-  fill_logbook(tab, 35)
+  load_runs(tab, forty_plans(35))
   tab.click("Run")
   tab.click("Compare with run 1")
-  race(tab, with_marks([22, 26, 30, 34]))
+  race(tab, bold)
   expect tab.texts(css(".against")) == ["against run 1"]
   expect tab.texts(css(".result .summary")) == ["1.05 faster than run 1. Gold is 0.01 away."]
   expect tab.attribute("Compare with run 1", "aria-pressed") == "true"
@@ -139,8 +126,7 @@ test "a saved run that breaks a rule isn't shown, and the page starts afresh" {
   (truth, forgery) = each((`"athlete":"ingrid"`, `"athlete":"kofi"`), ("24.01", "22.01"))
   tab = open_page()
   finish_run(tab)
-  tab.store(:local, "logbooks", (tab.stored(:local, "logbooks") else "").replace(truth, forgery))
-  tab.reload()
+  edit_save(tab, "logbooks", truth, forgery)
   expect tab.is_visible("No runs here yet.")
   finish_run(tab)
   expect tab.is_visible("Run 1") and times(tab) == ["24.01"]
@@ -154,9 +140,7 @@ test "the player is told when one damaged run empties the logbooks" {
   tab.reload()
   expect not tab.is_visible(warning)
 
-  damaged = (tab.stored(:local, "logbooks") else "").replace("24.01", "24.02")
-  tab.store(:local, "logbooks", damaged)
-  tab.reload()
+  edit_save(tab, "logbooks", "24.01", "24.02")
   expect tab.is_visible(warning)
 }
 
@@ -170,7 +154,7 @@ test "saved work that can't be read is never set aside in silence, and a copy of
   expect tab.count(css(".toast")) == 0
 
   // A later version of the page could save this, in another tab.
-  unknown = (tab.stored(:local, key) else "").replace("meadow", "volcano")
+  unknown = saved(tab, key).replace("meadow", "volcano")
   tab.store(:local, key, unknown)
   if is_reloaded { tab.reload() }
   expect tab.count(css(".toast")) == 1

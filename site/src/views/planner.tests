@@ -1,6 +1,6 @@
 import test_tabs { BrowserTab, css, open_tab, wait }
-import ../helpers { finish_run, load_plan, marks, open_cup, open_page, open_phone, race }
-import ../rules/samples { plan_of, with_marks }
+import ../helpers { finish_run, load_plan, marks, open_cup, open_page, open_phone, points, race }
+import ../rules/samples { bold, plan_of, reordered, with_marks }
 
 with test_tabs
 
@@ -60,12 +60,11 @@ test "the planner stays inside its card on a narrow phone" {
 }
 
 fn card(tab: BrowserTab, name: Str) -> List<Text> { tab.texts(css(".pusher.suit-{name} small")) }
-fn points(tab: BrowserTab) -> List<Text> { tab.texts(css(".legs strong")) }
 
 test "a card shows the tired speeds for the next heat, and its bars those that were judged" {
   set_time_limit(120s)
   tab = open_cup()
-  load_plan(tab, with_marks([22, 26, 30, 34]))
+  load_plan(tab, bold)
   tab.click("Push off")
   expect points(tab) == ["0 points", "0 points", "0 points", "0 points"]
   tab.click("Skip to the finish")
@@ -86,7 +85,7 @@ test "a card shows the tired speeds for the next heat, and its bars those that w
 test "each athlete keeps their own points when the order changes" {
   set_time_limit(120s)
   tab = open_cup()
-  race(tab, plan_of(2, [:pip, :bruno, :ingrid, :kofi], [21, 23, 29, 32]))
+  race(tab, reordered)
   expect points(tab) == ["1 point", "3 points", "9 points", "12 points"]
   tab.press_in("Move Pip", "space")
   for _ in 0..3 { tab.press("down") }

@@ -3,7 +3,7 @@ import test_tabs { BrowserTab, css }
 import ../helpers { open_cup, race }
 import ../rules/cup { Cup }
 import ../rules/plan { Plan }
-import ../rules/samples { steady_plans, winning_plans, with_marks }
+import ../rules/samples { bold, steady_plans, winning_plans, with_marks }
 
 with test_tabs
 
@@ -70,7 +70,7 @@ test "fourth place wins nothing, though its total is kept" {
 
 test "a team that's out watches the rivals take the medals" {
   set_time_limit(120s)
-  tab = after_heats(List.filled(2, with_marks([22, 26, 30, 34])))
+  tab = after_heats(List.filled(2, bold))
   expect headline(tab) == ["Out in heat 2", "The rivals finished without us."]
   expect steps(tab) == ["1 Alpine Express 2:38.83", "2 Polar Post 2:40.08", "3 Snow Geese 2:41.71"]
   expect tab.count(css(".medal, .confetti")) == 0 and not tab.is_visible("Push off")

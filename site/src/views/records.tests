@@ -1,17 +1,11 @@
-import json
 import test_tabs { BrowserTab, css, wait }
-import ../helpers { finish_run, load_plan, open_page, race }
-import ../rules/course { Course }
-import ../rules/logbook { Logbook }
+import ../helpers { finish_run, load_plan, load_runs, open_page, race, times }
 import ../rules/plan { Plan }
-import ../rules/run { Run }
-import ../rules/samples { crashing_plan, glacier_plans, plan_of, usual_order, with_marks }
-import ../rules/tracks { Track }
+import ../rules/samples {
+  bold, crashing_plan, glacier_plans, plan_of, reordered, usual_order, with_marks,
+}
 
 with test_tabs
-
-const bold = with_marks([22, 26, 30, 34])
-const reordered = plan_of(2, [:pip, :bruno, :ingrid, :kofi], [21, 23, 29, 32])
 
 fn board(tab: BrowserTab) -> Text { tab.texts(css(".records dd, .records p")).join(", ") }
 fn marked(tab: BrowserTab) -> List<Text> { tab.texts(css(".history .record")) }
@@ -23,16 +17,6 @@ const first_board = "7.18, run 1, 7.12, run 1, 5.25, run 1, 4.46, run 1, 24.01, 
 
 const glacier_board =
   "6.75, run 1, 9.93, run 3, 7.01, run 2, 6.11, run 2, 29.80, 0.16 under the best"
-
-// Opens the glacier with these runs in its logbook.
-fn open_glacier(plans: [Plan]) -> BrowserTab {
-  var book = Logbook()
-  for plan in plans { _ = book.record(Run(Course(:glacier), plan)) }
-  tab = open_page()
-  tab.click("Aurora Glacier")
-  tab.store(:local, "logbooks", json.encode(Map.of([Track.glacier], track => (track, copy book))))
-  tab
-}
 
 test "each record goes to the run with the best split, once that run is over" {
   set_time_limit(120s)
@@ -102,7 +86,9 @@ test "a tie stays with the earlier run" {
 
 test "a run with no time sets no record" {
   set_time_limit(120s)
-  tab = open_glacier([with_marks([22, 26, 30, 56]), crashing_plan()])
+  tab = open_page()
+  tab.click("Aurora Glacier")
+  load_runs(tab, [with_marks([22, 26, 30, 56]), crashing_plan()], track: :glacier)
   expect board(tab) == "No records yet" and marked(tab).is_empty()
 }
 
@@ -135,7 +121,9 @@ test "the runs in a logbook that was saved before there were records count" {
 
 test "records stay when their runs drop out of a full logbook, and outlast a reload" {
   set_time_limit(120s)
-  tab = open_glacier(glacier_plans() + List.filled(37, Plan()))
+  tab = open_page()
+  tab.click("Aurora Glacier")
+  load_runs(tab, glacier_plans() + List.filled(37, Plan()), track: :glacier)
   for _ in 0..3 {
     tab.click("Push off")
     expect board(tab) == glacier_board
@@ -146,7 +134,7 @@ test "records stay when their runs drop out of a full logbook, and outlast a rel
   tab.reload()
   expect board(tab) == glacier_board
   tab.click("Run")
-  expect tab.texts(css(".history .time"))[..2] == ["29.96", "30.74"]
+  expect times(tab)[..2] == ["29.96", "30.74"]
   expect [1, 2, 3, 4, 5].filter(number => tab.is_visible("Watch run {number}")) == [2, 5]
   expect marked(tab) == records(["7.01", "6.11"])
 }
@@ -189,7 +177,9 @@ test "while two tabs race at once, each leaves out just its own run" {
 
 test "the records are above the logbook, and they and its marks fit a window of any width" {
   set_time_limit(120s)
-  tab = open_glacier(each(glacier_plans()[..1], glacier_plans()[..]))
+  tab = open_page()
+  tab.click("Aurora Glacier")
+  load_runs(tab, each(glacier_plans()[..1], glacier_plans()[..]), track: :glacier)
   for width in [320, 641, 1280] {
     tab.resize(width, 640)
     panel = tab.bounding_box(css(".records"))

@@ -1,10 +1,8 @@
 import test_tabs { BrowserTab, css, role, wait }
-import ../helpers { finish_run, load_plan, open_cup, open_page, race }
-import ../rules/samples { crashing_plan, golden_plan, with_marks }
+import ../helpers { finish_run, load_plan, open_cup, open_page, race, splits, verdict }
+import ../rules/samples { bold, crashing_plan, golden_plan, with_marks }
 
 with test_tabs
-
-fn verdict(tab: BrowserTab) -> List<Text> { tab.texts(css(".result h2, .result .summary")) }
 
 test "a result gives the margin to the earlier best, and to the next medal" {
   tab = open_page()
@@ -54,13 +52,13 @@ test "a crash keeps the splits that were reached" {
   tab.click("Aurora Glacier")
   race(tab, crashing_plan(), track: :glacier)
   expect verdict(tab) == ["No time", "Overturned in Carousel."]
-  expect tab.texts(css(".split")) == ["6.85", "10.00", "–", "–"]
+  expect splits(tab) == ["6.85", "10.00", "–", "–"]
   expect tab.count(css(".void")) == 1 and tab.count(css(".medal")) == 0
 }
 
 test "a medal goes on its track's tab, but not until the run is over" {
   tab = open_page()
-  load_plan(tab, with_marks([22, 26, 30, 34]))
+  load_plan(tab, bold)
   tab.click("Push off")
   expect tab.count(css("[role=tab] .medal")) == 0
   tab.click("Skip to the finish")

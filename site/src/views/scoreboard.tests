@@ -1,10 +1,8 @@
 import test_tabs { BrowserTab, css, role, wait }
-import ../helpers { load_plan, open_page, race }
-import ../rules/samples { with_marks }
+import ../helpers { load_plan, open_page, race, splits }
+import ../rules/samples { bold, with_marks }
 
 with test_tabs
-
-fn splits(tab: BrowserTab) -> List<Text> { tab.texts(css(".split")) }
 
 test "splits appear as the gates are passed, and add up to the clock" {
   tab = open_page()
@@ -25,7 +23,7 @@ test "splits appear as the gates are passed, and add up to the clock" {
 
 test "splits are compared with the best earlier run, and not with the latest" {
   tab = open_page()
-  race(tab, with_marks([22, 26, 30, 34]))
+  race(tab, bold)
   expect splits(tab) == ["6.75", "6.72", "5.11", "4.38"] and tab.count(css(".margin")) == 0
   race(tab, with_marks([10, 12, 14, 16]))
   race(tab, with_marks([14, 18, 22, 26]))

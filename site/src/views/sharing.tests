@@ -1,6 +1,6 @@
 import test_tabs { css, open_tab }
 import ../helpers { finish_run, open_page, race }
-import ../rules/samples { with_marks }
+import ../rules/samples { bold, with_marks }
 
 with test_tabs
 
@@ -9,7 +9,7 @@ test "a friend who opens the link races the best run, until they put it aside" {
   tab = open_page()
   tab.click("Sunset Gorge")
   expect not tab.is_visible("Challenge a friend")
-  race(tab, with_marks([22, 26, 30, 34]), track: :gorge)
+  race(tab, bold, track: :gorge)
   race(tab, with_marks([14, 18, 22, 26]), track: :gorge)
   tab.click("Challenge a friend")
   (_, query) = (tab.copied() else "").cut('?')

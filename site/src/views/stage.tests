@@ -5,7 +5,7 @@ import ../paint/camera
 import ../rules/course { Course }
 import ../rules/plan { Plan }
 import ../rules/run { Run }
-import ../rules/samples { plan_of, usual_order, with_marks }
+import ../rules/samples { bold, plan_of, usual_order, with_marks }
 import ../rules/space { Vector }
 
 with test_tabs
@@ -66,7 +66,7 @@ test "the last seat is drawn empty if its athlete missed" {
 
 test "the ghost is where the run to beat was at the same moment" {
   set_time_limit(120s)
-  (course, tab, fast) = (Course(:meadow), open_page(), with_marks([22, 26, 30, 34]))
+  (course, tab, fast) = (Course(:meadow), open_page(), bold)
   race(tab, fast)
   load_plan(tab, Plan())
   tab.click("Push off")

@@ -1,10 +1,8 @@
 import test_tabs { BrowserTab, css, role, wait }
-import ../helpers { finish_run, load_plan, open_cup, race, race_heats }
-import ../rules/samples { plan_of, steady_plans, winning_plans, with_marks }
+import ../helpers { finish_run, load_plan, open_cup, points, race, race_heats }
+import ../rules/samples { bold, plan_of, reordered, steady_plans, winning_plans, with_marks }
 
 with test_tabs
-
-const bold = with_marks([22, 26, 30, 34])
 
 fn lines(tab: BrowserTab) -> List<Text> { tab.texts(css(".standings tbody tr")) }
 fn best(tab: BrowserTab) -> List<Text> { tab.texts(css(".standings .best")) }
@@ -90,7 +88,7 @@ test "the best total and its medal outlast slower Cups, and wait for the last he
 test "a Cup that's under way is given up only if the player agrees" {
   set_time_limit(120s)
   tab = open_cup()
-  load_plan(tab, plan_of(2, [:pip, :bruno, :ingrid, :kofi], [21, 23, 29, 32]))
+  load_plan(tab, reordered)
   tab.click("Push off")
 
   // It's under way even while its first heat is on the ice.
@@ -100,10 +98,10 @@ test "a Cup that's under way is given up only if the player agrees" {
   tab.click("New Cup")
   tab.click("Keep this one")
   expect lines(tab)[0] == "1 Our team 22.88 – – – – – 22.88 Leader"
-  expect tab.texts(css(".legs strong")) == ["1 point", "3 points", "9 points", "12 points"]
+  expect points(tab) == ["1 point", "3 points", "9 points", "12 points"]
 
   tab.click("New Cup")
   tab.click("Start again")
   expect tab.is_visible("Heat 1 of 6") and lines(tab)[0] == "– Our team – – – – – – –"
-  expect tab.texts(css(".legs strong")) == ["0 points", "0 points", "0 points", "0 points"]
+  expect points(tab) == ["0 points", "0 points", "0 points", "0 points"]
 }
