@@ -24,12 +24,6 @@ test "a run plays out in its own time, and can be skipped" {
   expect tab.is_visible("Push off")
 }
 
-test "a double click starts one run, and doesn't skip it" {
-  tab = open_tab("/")
-  tab.double_click("Push off")
-  expect tab.is_visible("Run 1") and tab.is_visible("Skip to the finish")
-}
-
 test "the sound is off until it's asked for, and a run plays on with it" {
   tab = open_tab("/")
   tab.set_frame_rate(4)

@@ -28,8 +28,8 @@ test "a team that goes out in the last heat has no total to keep" {
   expect cup.is_over() and cup.best() is none
 }
 
-// The ticket's rules, written plainly. The marks are early ones, so that many Cups run their
-// course.
+// This is README.md's account of the Cup's tracks, points and total, written as plain code. The
+// marks are early ones, so that many Cups run their course.
 test "any Cup goes as a plain account of it says" (choices: [Choices; 6]) {
   set_time_limit(120s)
   tracks = [Track.meadow, Track.meadow, Track.gorge, Track.gorge, Track.glacier, Track.glacier]

@@ -29,7 +29,7 @@ fn load_of(pushers: [Pusher]) -> Load {
   Load { kilograms, balance: Balance { forward: forward / kilograms, right: right / kilograms } }
 }
 
-// This is the brief's rule, with nothing rounded.
+// This is SPEC.md's rule, with nothing rounded.
 fn can_board(pusher: Pusher, sled: Sled) -> Bool {
   pusher.gap * 100.0 <= F64(pusher.athlete.reach)
     and sled.speed * 36.0 <= F64(pusher.athlete.catch_speed - pusher.points)

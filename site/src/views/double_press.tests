@@ -1,10 +1,30 @@
-import test_tabs { BoundingBox, BrowserTab, css, wait }
-import ../helpers { finish_run, load_plan, load_runs, marks, open_cup, open_page, open_phone, race }
+import test_tabs { BoundingBox, BrowserTab, css, open_tab, wait }
+import ../helpers {
+  finish_run, load_plan, load_runs, marks, open_cup, open_page, open_phone, race, times,
+}
 import ../rules/samples { bold, with_marks }
 
 with test_tabs
 
 fn scroll_to_foot(tab: BrowserTab) { tab.scroll_by(css(".history h2"), 0.0, 5000.0) }
+
+test "a double click starts one run, and doesn't skip it" {
+  tab = open_tab("/")
+  tab.double_click("Push off")
+  expect tab.is_visible("Run 1") and tab.is_visible("Skip to the finish")
+}
+
+test "a held key or a double click runs just one heat" {
+  set_time_limit(120s)
+  tab = open_cup()
+  tab.focus("Push off")
+  tab.key_down("enter")
+  for _ in 0..6 { tab.key_repeat("enter") }
+  tab.key_up("enter")
+  tab.press("enter")
+  tab.double_click("On to heat 2")
+  expect tab.is_visible("Heat 2 of 6") and times(tab) == ["24.01"]
+}
 
 test "a double click on a heat's Watch replays it, and leaves the next heat's plan alone" {
   set_time_limit(120s)

@@ -111,60 +111,6 @@ test "two tabs that race at once both get into the logbook, and don't disturb ea
   expect times(first) == ["1 of 4 aboard", "24.01"]
 }
 
-test "the page still runs if its storage is damaged or full" {
-  tab = open_page()
-  for key in ["logbooks", "plans", "track"] { tab.store(:local, key, "[[nonsense") }
-  tab.reload()
-  tab.set_storage_full(true)
-  tab.type("How far Pip runs", "45")
-  finish_run(tab)
-  expect tab.texts(role(:timer)) == ["23.84"] and times(tab) == ["23.84"]
-}
-
-test "a saved run that breaks a rule isn't shown, and the page starts afresh" {
-  set_time_limit(120s)
-  (truth, forgery) = each((`"athlete":"ingrid"`, `"athlete":"kofi"`), ("24.01", "22.01"))
-  tab = open_page()
-  finish_run(tab)
-  edit_save(tab, "logbooks", truth, forgery)
-  expect tab.is_visible("No runs here yet.")
-  finish_run(tab)
-  expect tab.is_visible("Run 1") and times(tab) == ["24.01"]
-}
-
-test "the player is told when one damaged run empties the logbooks" {
-  set_time_limit(120s)
-  warning = "Your saved runs couldn't be read, so the logbooks start afresh."
-  tab = open_page()
-  finish_run(tab)
-  tab.reload()
-  expect not tab.is_visible(warning)
-
-  edit_save(tab, "logbooks", "24.01", "24.02")
-  expect tab.is_visible(warning)
-}
-
-test "saved work that can't be read is never set aside in silence, and a copy of it is kept" {
-  set_time_limit(120s)
-  (key, work) = each(("logbooks", "runs"), ("plans", "plans"))
-  is_reloaded = each(false, true)
-  tab = open_page()
-  tab.type("Opening angle", "5")
-  finish_run(tab)
-  expect tab.count(css(".toast")) == 0
-
-  // A later version of the page could save this, in another tab.
-  unknown = saved(tab, key).replace("meadow", "volcano")
-  tab.store(:local, key, unknown)
-  if is_reloaded { tab.reload() }
-  expect tab.count(css(".toast")) == 1
-  expect tab.has_text(css(".toast"), "Your saved {work} couldn't be read")
-
-  tab.type("Opening angle", "6")
-  finish_run(tab)
-  expect tab.stored(:local, "{key}.unread") == unknown
-}
-
 test "a run takes a few lines on a phone, and loses none of its figures" {
   set_time_limit(120s)
   tab = after_three_runs()

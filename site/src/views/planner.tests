@@ -1,6 +1,6 @@
 import test_tabs { BrowserTab, css, open_tab, wait }
 import ../helpers { finish_run, load_plan, marks, open_cup, open_page, open_phone, points, race }
-import ../rules/samples { bold, plan_of, reordered, with_marks }
+import ../rules/samples { bold, golden_plan, plan_of, reordered, with_marks }
 
 with test_tabs
 
@@ -57,6 +57,26 @@ test "the planner stays inside its card on a narrow phone" {
   for part in ["html", ".planner", ".pusher", ".gauge"] {
     expect not tab.overflows_horizontally(css(part))
   }
+}
+
+test "each athlete's card shows how near the limits the last jump was" {
+  tab = open_page()
+  expect tab.texts(css(".suit-bruno .gauge")) == ["Reach 1.30 m", "Catches 40.5 km/h"]
+  race(tab, with_marks([26, 28, 30, 32]))
+  expect tab.texts(css(".suit-bruno .gauge")) == ["Gap 0.51 of 1.30 m", "Sled 43.0 of 40.5 km/h"]
+  expect tab.texts(css(".suit-bruno .gauge.over")) == ["Sled 43.0 of 40.5 km/h"]
+  expect tab.count(css(".suit-pip .gauge.over")) == 0
+}
+
+test "a card's bar is red for a jump that's past a limit, and not for one that's right on it" {
+  tab = open_page()
+  tab.click("Sunset Gorge")
+  race(tab, golden_plan(), track: :gorge)
+  expect tab.texts(css(".suit-pip .gauge")) == ["Gap 0.60 of 0.60 m", "Sled 44.5 of 48.0 km/h"]
+  expect tab.count(css(".gauge.over")) == 0
+  tab.type("How far Pip runs", "46")
+  finish_run(tab)
+  expect tab.texts(css(".gauge.over")) == ["Gap 0.67 of 0.60 m"]
 }
 
 fn card(tab: BrowserTab, name: Str) -> List<Text> { tab.texts(css(".pusher.suit-{name} small")) }

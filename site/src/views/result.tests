@@ -81,26 +81,6 @@ test "a medal is won against its own track's times, and stays while another trac
   expect tab.count(css(".medal")) == 1 and tab.count(css("[role=tab] .medal.gold")) == 1
 }
 
-test "each athlete's card shows how near the limits the last jump was" {
-  tab = open_page()
-  expect tab.texts(css(".suit-bruno .gauge")) == ["Reach 1.30 m", "Catches 40.5 km/h"]
-  race(tab, with_marks([26, 28, 30, 32]))
-  expect tab.texts(css(".suit-bruno .gauge")) == ["Gap 0.51 of 1.30 m", "Sled 43.0 of 40.5 km/h"]
-  expect tab.texts(css(".suit-bruno .gauge.over")) == ["Sled 43.0 of 40.5 km/h"]
-  expect tab.count(css(".suit-pip .gauge.over")) == 0
-}
-
-test "a card's bar is red for a jump that's past a limit, and not for one that's right on it" {
-  tab = open_page()
-  tab.click("Sunset Gorge")
-  race(tab, golden_plan(), track: :gorge)
-  expect tab.texts(css(".suit-pip .gauge")) == ["Gap 0.60 of 0.60 m", "Sled 44.5 of 48.0 km/h"]
-  expect tab.count(css(".gauge.over")) == 0
-  tab.type("How far Pip runs", "46")
-  finish_run(tab)
-  expect tab.texts(css(".gauge.over")) == ["Gap 0.67 of 0.60 m"]
-}
-
 fn on_the_push(tab: BrowserTab) -> Text { tab.texts(css(".result .advice"))[0].cut('.').0 }
 
 test "after a heat, nobody is told to run further if they'll be too tired, though practice says so" {

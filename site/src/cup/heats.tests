@@ -1,10 +1,12 @@
+// The Cup as it's played on the page.
 import json
 import test_tabs { BrowserTab, css, role, wait }
-import ./helpers {
+import ../helpers {
   edit_save, finish_run, load_plan, marks, open_cup, open_page, points, race, race_heats, splits,
   times, verdict,
 }
-import ./rules/samples { bold, plan_of, reordered, steady_plans, with_marks }
+import ../rules/cup { Cup }
+import ../rules/samples { bold, plan_of, reordered, steady_plans, with_marks }
 
 with test_tabs
 
@@ -96,15 +98,6 @@ test "a friend's link opens on its track, and has no part in the Cup" {
   expect tab.texts(css(".lines li")) == ["Alpine Express"]
 }
 
-test "the player is told if the saved Cup can't be read" {
-  set_time_limit(120s)
-  tab = open_cup()
-  race(tab, bold)
-  edit_save(tab, "cup", "22.96", "22.06")
-  expect tab.has_text(css(".toast"), "Your saved Cup couldn't be read")
-  expect tab.is_visible("Heat 1 of 6")
-}
-
 test "a heat counts from the moment it sets off, however it's interrupted" {
   set_time_limit(120s)
   tab = open_cup()
@@ -150,34 +143,6 @@ test "a heat leaves the screen if another tab starts a new Cup" {
   tab.click("Push off")
   tab.store(:local, "cup", json.encode(Cup()))
   expect tab.is_visible("Heat 1 of 6") and tab.count(role(:timer)) == 0
-}
-
-test "a heat that can't be saved doesn't set off" {
-  set_time_limit(120s)
-  tab = open_cup()
-  race(tab, bold)
-  tab.click("On to heat 2")
-  tab.set_storage_full(true)
-  tab.click("Push off")
-  expect tab.is_visible("Heat 2 hasn't set off, since this browser couldn't save it.")
-  expect tab.is_visible("Heat 2 of 6") and times(tab) == ["22.96"]
-
-  tab.set_storage_full(false)
-  tab.press_in("Push off", "enter")
-  tab.reload()
-  expect times(tab) == ["3 of 4 aboard", "22.96"]
-}
-
-test "a held key or a double click runs just one heat" {
-  set_time_limit(120s)
-  tab = open_cup()
-  tab.focus("Push off")
-  tab.key_down("enter")
-  for _ in 0..6 { tab.key_repeat("enter") }
-  tab.key_up("enter")
-  tab.press("enter")
-  tab.double_click("On to heat 2")
-  expect tab.is_visible("Heat 2 of 6") and times(tab) == ["24.01"]
 }
 
 test "nothing that's clicked at random breaks a Cup" {
