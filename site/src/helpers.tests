@@ -30,6 +30,7 @@ pub fn points(tab: BrowserTab) -> List<Text> { tab.texts(css(".legs strong")) }
 pub fn splits(tab: BrowserTab) -> List<Text> { tab.texts(css(".split")) }
 pub fn times(tab: BrowserTab) -> List<Text> { tab.texts(css(".history .time")) }
 pub fn verdict(tab: BrowserTab) -> List<Text> { tab.texts(css(".result h2, .result .summary")) }
+pub fn advice(tab: BrowserTab) -> Text { tab.texts(css(".result .advice")).join(" ") }
 
 pub fn saved(tab: BrowserTab, key: Str) -> Text {
   tab.stored(:local, key) else panic("it isn't saved")

@@ -1,13 +1,14 @@
 // What the page does when a save is damaged, or can't be made.
 import json
 import test_tabs { BrowserTab, css, role }
-import ./helpers { edit_save, finish_run, open_cup, open_page, race, saved, times }
+import ./helpers { edit_save, finish_run, open_cup, open_page, race, saved, times, verdict }
 import ./rules/logbook { Entry }
 import ./rules/samples { bold, on_meadow, with_marks }
 
 with test_tabs
 
 const runs_warning = "Your saved runs couldn't be read, so the logbooks start afresh."
+const unkept_warning = "This run won't be kept, since the logbook can't count any higher."
 
 test "the page still runs if its storage is damaged or full" {
   tab = open_page()
@@ -126,9 +127,38 @@ test "a logbook counts up to its limit and still opens, and a run beyond that is
   expect tab.is_visible("Run 1000000000") and tab.count(css(".toast")) == 0
   finish_run(tab)
   expect tab.is_visible("The time stands: 24.01")
-  expect tab.is_visible("This run won't be kept, since the logbook can't count any higher.")
+  expect tab.is_visible(unkept_warning)
   tab.reload()
   expect tab.count(css(".history .time")) == 2 and tab.count(css(".toast")) == 0
+}
+
+test "a run that isn't kept sets no record and wins no medal, and other tracks' runs are kept" {
+  set_time_limit(120s)
+  tab = open_page()
+  finish_run(tab)
+  edit_save(tab, "logbooks", `"runs_made":1`, `"runs_made":1000000000`)
+  race(tab, bold)
+  expect tab.is_visible("Run 1000000001") and verdict(tab)[0] == "The time stands: 22.96"
+  expect tab.is_visible(unkept_warning)
+  expect tab.texts(css(".records div:not(.dream) small")) == ["run 1", "run 1", "run 1", "run 1"]
+  expect tab.count(css("[role=tab] .medal")) == 0
+
+  tab.click("Sunset Gorge")
+  finish_run(tab)
+  tab.reload()
+  expect times(tab) == ["27.13"]
+}
+
+test "a saved gap is believed up to 999.99 m, and no further" {
+  set_time_limit(120s)
+  tab = open_page()
+  ride = on_meadow([22, 26, 30, 56])
+  race(tab, ride.plan)
+  gap = ride.crew.places[3].jump()?.gap else panic("Pip jumps")
+  edit_save(tab, "logbooks", `"pip","gap":` + "{gap}", `"pip","gap":99999`)
+  expect tab.count(css(".toast")) == 0 and tab.is_visible("Gap 999.99 of 0.60 m")
+  edit_save(tab, "logbooks", `"gap":99999`, `"gap":100000`)
+  expect tab.is_visible(runs_warning) and tab.is_visible("No runs here yet.")
 }
 
 // These marks tire nobody, so the entry will do for a run or for a heat.

@@ -2,10 +2,11 @@
 import json
 import test_tabs { BrowserTab, css, role, wait }
 import ../helpers {
-  edit_save, finish_run, load_plan, marks, open_cup, open_page, points, race, race_heats, splits,
-  times, verdict,
+  advice, edit_save, finish_run, load_plan, marks, open_cup, open_page, points, race, race_heats,
+  splits, times, verdict,
 }
 import ../rules/cup { Cup }
+import ../rules/plan { Plan }
 import ../rules/samples { bold, plan_of, reordered, steady_plans, with_marks }
 
 with test_tabs
@@ -24,8 +25,8 @@ test "a heat is raced against Alpine Express, and tired legs put us out of the n
   expect tab.texts(css(".lines li")) == ["Alpine Express", "others"]
   finish_run(tab)
   expect verdict(tab) == ["No time", "Kofi was left behind. We're out of the Cup."]
-  expect tab.texts(css(".advice"))
-    == ["The sled was doing 42.4 km/h, and Kofi can catch 42.0. Try an earlier mark."]
+  expect advice(tab)
+    == "The sled was doing 42.4 km/h, and Kofi can catch 42.0. Try an earlier mark."
   expect times(tab) == ["3 of 4 aboard", "22.96"]
 }
 
@@ -36,7 +37,7 @@ test "practice between heats is fresh, and a heat is watched again just as it ra
   tab.click("Cowbell Meadow")
   finish_run(tab)
   expect tab.is_visible("Run 1") and times(tab) == ["22.96"]
-  expect tab.texts(css(".advice"))[0].starts_with("That was a bold start.")
+  expect advice(tab).starts_with("That was a bold start.")
 
   tab.click("The Cup")
   race(tab, with_marks([22, 24, 27, 29]))
@@ -67,6 +68,42 @@ test "after a track's last heat, the planner is for the next track" {
   expect tab.texts(css("#angle")) == ["1.0° left"]
   tab.click("Cowbell Meadow")
   expect tab.texts(css("#angle")) == ["Straight"]
+}
+
+test "through a whole Cup, the coach says to run further only after each track's first heat" {
+  set_time_limit(120s)
+  tab = open_cup()
+  for at, time in ["24.01", "24.02", "27.14", "27.14", "30.75", "30.76"] {
+    heat = at + 1
+    if heat > 1 { tab.click("On to heat {heat}") }
+    finish_run(tab)
+    expect verdict(tab)[0] == "Heat {heat}: {time}"
+    if heat is 1 | 3 | 5 {
+      expect advice(tab).contains("so they can all run further")
+    } else {
+      expect not advice(tab).contains("further")
+    }
+  }
+}
+
+test "while an earlier heat is watched, the planner is for the next one, on its own track" {
+  set_time_limit(120s)
+  tab = open_cup()
+  race_heats(tab, List.filled(3, Plan()))
+  tab.click("Watch heat 1")
+  expect tab.is_visible(role(:img, "The sled on Cowbell Meadow"))
+  expect tab.is_visible("Plan for heat 4, Sunset Gorge")
+  expect points(tab) == ["0 points", "0 points", "4 points", "12 points"]
+
+  tab.type("How far Pip runs", "30")
+  tab.click("Skip to the finish")
+  expect verdict(tab)[0] == "Heat 1: 24.01"
+  tab.click("On to heat 4")
+  expect marks(tab) == ["14 m", "18 m", "22 m", "30 m"]
+  finish_run(tab)
+  expect verdict(tab)[0] == "Heat 4: 27.14"
+  tab.click("Cowbell Meadow")
+  expect marks(tab) == ["14 m", "18 m", "22 m", "26 m"]
 }
 
 test "a heat enters no logbook, wins no track medal and makes no link" {

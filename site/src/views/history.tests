@@ -25,6 +25,13 @@ test "runs are listed newest first, with their splits and plans, and outlast a r
   expect times(tab) == ["22.96", "24.01", "3 of 4 aboard"]
 }
 
+test "the list stays sorted as it was through a visit to the Cup" {
+  tab = after_three_runs()
+  tab.click("Time")
+  for name in ["The Cup", "Cowbell Meadow Silver medal"] { tab.click(name) }
+  expect times(tab) == ["22.96", "24.01", "3 of 4 aboard"]
+}
+
 test "an earlier run can be watched, compared with, or planned again" {
   set_time_limit(120s)
   tab = after_three_runs()

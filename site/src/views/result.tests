@@ -1,5 +1,7 @@
 import test_tabs { BrowserTab, css, role, wait }
-import ../helpers { finish_run, load_plan, open_cup, open_page, race, splits, verdict }
+import ../helpers {
+  advice, finish_run, load_plan, open_cup, open_page, race, splits, times, verdict,
+}
 import ../rules/samples { bold, crashing_plan, golden_plan, with_marks }
 
 with test_tabs
@@ -35,6 +37,16 @@ test "a fast run with someone left behind wins nothing" {
   tab.click("Back to the start")
   expect tab.texts(css(".briefing p")) == ["No time stands here yet."]
   expect tab.count(css("[role=tab] .medal")) == 0
+}
+
+test "two who are left behind are both named, and the coach explains the first miss" {
+  tab = open_page()
+  race(tab, with_marks([22, 26, 50, 56]))
+  expect splits(tab) == ["6.71", "6.70", "5.20", "4.52"]
+  expect verdict(tab) == ["No time", "Kofi and Pip were left behind."]
+  expect advice(tab)
+    == "The sled was doing 46.2 km/h, and Kofi can catch 43.0. Try an earlier mark."
+  expect times(tab) == ["2 of 4 aboard"]
 }
 
 test "while no time stands, a run races the latest one, and isn't given a margin over it" {
@@ -81,7 +93,7 @@ test "a medal is won against its own track's times, and stays while another trac
   expect tab.count(css(".medal")) == 1 and tab.count(css("[role=tab] .medal.gold")) == 1
 }
 
-fn on_the_push(tab: BrowserTab) -> Text { tab.texts(css(".result .advice"))[0].cut('.').0 }
+fn on_the_push(tab: BrowserTab) -> Text { advice(tab).cut('.').0 }
 
 test "after a heat, nobody is told to run further if they'll be too tired, though practice says so" {
   set_time_limit(120s)
