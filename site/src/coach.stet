@@ -2,7 +2,7 @@
 import ./rules/campaign { Heat, tiredness_after, track_of }
 import ./rules/course { Course }
 import ./rules/crew { Jump }
-import ./rules/logbook { Entry }
+import ./rules/entry { Entry }
 import ./rules/plan { Seat, latest_mark, seat_count }
 import ./rules/run { Run }
 import ./rules/tiredness { Tiredness }

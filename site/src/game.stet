@@ -7,7 +7,8 @@ import ./rules/campaign { Heat, track_of }
 import ./rules/challenge { accept }
 import ./rules/course { Course }
 import ./rules/cup { Cup }
-import ./rules/logbook { Entry, Logbook, best_of, most_runs }
+import ./rules/entry { Entry }
+import ./rules/logbook { Logbook, best_of, most_runs }
 import ./rules/medals { Medal }
 import ./rules/plan { Plan, Seat }
 import ./rules/records { Records, records_of }
@@ -113,30 +114,20 @@ pub live best: Entry? = if @is_in_cup { none } else { best_of(@entries) }
 pub live records: Records? = if @is_in_cup {
   none
 } else {
-  records_of(@entries, known: @books.value.get(@track)?.dropped)
+  @books.value.get(@track)?.records(except: @unfinished)
 }
 
 pub fn records_held_by(number: Int) -> List<Section> { @records?.held_by(number) else [] }
 
 pub fn entries_on(ice: Track) -> List<Entry> {
   book = @books.value.get(ice) else return []
-  book.entries.filter(entry => @venue != :practice(ice) or entry.number != @unfinished)
+  book.entries_except(if @venue == :practice(ice) { @unfinished } else { none })
 }
 
 pub fn best_time_on(ice: Track) -> Seconds? { best_of(entries_on(ice))?.time() }
 
 // Those of the entries that were run on the track that's on show.
 pub live entries_here = @entries.filter(entry => not @is_in_cup or track_of(entry.number) == @track)
-
-// Works out an entry's run again, with the athletes as tired as they were.
-pub fn run_of(entry: Entry) -> Run {
-  legs = entry.crew.tiredness
-  if @is_in_cup {
-    return Run(Course(track_of(entry.number)), entry.plan, legs: legs)
-  }
-
-  Run(@course, entry.plan, legs: legs)
-}
 
 pub live rival_teams = Team.all.map(entrant_of)
 pub live standings = standings_of(field_of(@cup.ours, @rival_teams))
@@ -150,7 +141,11 @@ pub live best_cup_medal: Medal? = if @cup.best() is some(total) {
 // In the Cup, the rival is Alpine Express in the same heat.
 fn pacesetter(number: Heat) -> Rival {
   alpine = @rival_teams[Int(Team.alpine_express)]
-  Rival { name: alpine.name(), number: none, run: run_of(alpine.campaign.heats[number - 1]) }
+  Rival {
+    name: alpine.name(),
+    number: none,
+    run: alpine.campaign.heats[number - 1].run_on(@course),
+  }
 }
 
 // In practice, it's the pinned run, or else a friend's, or else the best other run, or else the
@@ -172,7 +167,7 @@ pub live rival: Rival? = if @heat is some(number) {
 }
 
 fn as_rival(entry: Entry) -> Rival {
-  Rival { name: "run {entry.number}", number: entry.number, run: run_of(entry) }
+  Rival { name: "run {entry.number}", number: entry.number, run: entry.run_on(@course) }
 }
 
 task warn_of_damaged_link {
@@ -330,7 +325,7 @@ fn start_practice() {
 // Plays a recorded run again, from a distance down the track.
 pub fn replay(number: Int, from: F64 = 0.0) {
   entry = @entries.first_where(other => other.number == number) else return
-  again = run_of(entry)
+  again = entry.run_on(Course(track_for(Heat.of(number))))
   @clock = again.seconds_to(from) else again.end_of_race()
   @playback = Playback { run: again, number, is_replay: true }
 }

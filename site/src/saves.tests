@@ -2,7 +2,7 @@
 import json
 import test_tabs { BrowserTab, css, role }
 import ./helpers { edit_save, finish_run, open_cup, open_page, race, saved, times, verdict }
-import ./rules/logbook { Entry }
+import ./rules/entry { Entry }
 import ./rules/samples { bold, on_meadow, with_marks }
 
 with test_tabs

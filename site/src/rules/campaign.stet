@@ -3,7 +3,7 @@ import json { Json }
 import ./athletes { Athlete }
 import ./course { Course }
 import ./crew { is_aboard }
-import ./logbook { Entry }
+import ./entry { Entry }
 import ./plan { Mark, Plan, seat_count }
 import ./run { Run }
 import ./timing { Seconds }

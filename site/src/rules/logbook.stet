@@ -1,7 +1,7 @@
 // The runs that have been made on one track.
 import json { Json }
-import ./athletes { Athlete }
 import ./crew { Crew, follows_order, is_aboard }
+import ./entry { Entry }
 import ./plan { Plan }
 import ./records { Record, Records, are_records, records_of }
 import ./run { Run }
@@ -13,38 +13,12 @@ pub const capacity = 40
 // At one run a second, this many would take over thirty years.
 pub const most_runs = 1_000_000_000
 
-// A run's line isn't kept, since its plan gives that again.
-pub type Entry {
-  pub readonly number: Int,
-  pub readonly plan: Plan,
-  pub readonly crew: Crew,
-  pub readonly sheet: Timesheet,
-}
-  claim follows_order(@crew, @plan.order)
-
-pub Entry is Json
-
-pub fn Entry.of(number: Int, run: Run) -> Entry {
-  Entry { number, plan: run.plan, crew: run.crew, sheet: run.sheet }
-}
-
-pub fn Entry.time(self) -> Seconds? {
-  claim is_official(result, @sheet, @crew)
-
-  // Not even a saved run has a time without the whole team.
-  claim if result is not none {
-    every athlete: Athlete { is_aboard(@crew, athlete) }
-  }
-
-  timing.official_time(@sheet, @crew)
-}
-
 // The oldest entry is first. `dropped` has the records among just the runs that have left the book,
 // so that a run which is still on the ice can be left out of the track's records.
 pub type Logbook {
   pub readonly entries: List<Entry>,
   pub readonly runs_made: Size,
-  pub readonly dropped: Records? = none,
+  dropped: Records? = none,
 }
   claim @entries.size <= capacity
   claim @runs_made <= most_runs
@@ -64,14 +38,33 @@ pub Logbook is Json
 
 pub fn Logbook.new() -> Logbook { Logbook { entries: [], runs_made: 0 } }
 
+// The entries, leaving out the one with that number.
+pub fn Logbook.entries_except(self, number: Int?) -> List<Entry> {
+  claim every entry in result { @entries.has(entry) and entry.number != number }
+  claim every entry in @entries { entry.number == number or result.has(entry) }
+
+  @entries.filter(entry => entry.number != number)
+}
+
+// The track's records, which count the runs that have been dropped. The entry numbered `except`
+// is left out.
+pub fn Logbook.records(self, except: Int? = none) -> Records? {
+  claim are_records(result, @entries_except(except), @dropped)
+
+  records_of(@entries_except(except), known: @dropped)
+}
+
 // Adds a run, and returns its number. A full book makes room by dropping its oldest run, but spares
 // the two whose ghosts the new run may race: the best so far, and the one numbered `chosen`.
 pub fn Logbook.record(edit self, run: Run, chosen: Int? = none) -> Int {
   proved require run.crew.tiredness == fresh
   proved require @runs_made < most_runs
   claim result == old @runs_made + 1 and @runs_made == result
-  claim @entries.last()
-    == Entry { number: result, plan: run.plan, crew: run.crew, sheet: run.sheet }
+  claim @entries.last() is some(last)
+    and last.number == result
+    and last.plan == run.plan
+    and last.crew == run.crew
+    and last.sheet == run.sheet
   claim if old @entries.size < capacity { @entries[..@entries.size - 1] == old @entries }
 
   // A full book drops just one run, which is the oldest that isn't spared.

@@ -102,11 +102,22 @@ test "a book's records agree with a plain list of every run, as it fills and ove
   for pick in early + List.filled(40, filler) + late {
     made.push(glacier_runs[pick])
     _ = book.record(glacier_runs[pick], chosen: chosen)
-    found = records_of(book.entries, known: book.dropped)
+    found = book.records()
     for section in Section.all { expect found?.at(section) == plain_record(made, section) }
   }
 
   expect json.try_decode<Logbook>(json.encode(book)) == book
+}
+
+test "the records can leave out a run that has just overflowed the book" {
+  var book = Logbook()
+  (slow, fast) = (on_meadow([14, 18, 22, 26]), on_meadow([20, 24, 28, 32]))
+  _ = book.record(slow)
+  for _ in 0..40 { _ = book.record(on_meadow([22, 26, 30, 56])) }
+  before = book.records()
+  newest = book.record(fast)
+  expect book.records(except: newest) == before and before?.held_by(1).size == 4
+  expect book.records()?.held_by(newest).size == 4
 }
 
 test "a saved book isn't read if a record takes no time, or is from a run that wasn't made" {

@@ -1,6 +1,6 @@
 // A track's section records, and the dream time that they add up to.
 import json { Json }
-import ./logbook { Entry }
+import ./entry { Entry }
 import ./timing { Seconds, Section, longest_time }
 
 // `number` is the run that set it.

@@ -3,7 +3,7 @@ import fields
 import icons { Icon }
 import extra/data_table
 import ../game
-import ../rules/logbook { Entry }
+import ../rules/entry { Entry }
 import ../rules/medals { medal_for }
 import ../rules/timing { Seconds }
 import ../words

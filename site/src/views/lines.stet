@@ -16,13 +16,14 @@ pub view LineChart() {
   live newest: Run? = if game.phase != :planning {
     game.run
   } else {
-    @last.map(entry => game.run_of(entry))
+    @last.map(entry => entry.run_on(game.course))
   }
 
   live others = game.entries_here.filter(
     entry => entry.number != @number and entry.number != game.rival?.number
   )
-  live earlier = @others[max(0, @others.size - earlier_lines)..].map(entry => game.run_of(entry))
+  live earlier =
+    @others[max(0, @others.size - earlier_lines)..].map(entry => entry.run_on(game.course))
 
   task paint {
     restart on game.venue,
