@@ -8,9 +8,9 @@ import ./rules/medals { medal_for }
 import ./rules/tracks { Track }
 import ./views/history { History }
 import ./views/lines { LineChart }
+import ./views/medal { MedalBadge }
 import ./views/planner { Planner }
 import ./views/records { SectionRecords }
-import ./views/result { MedalBadge }
 import ./views/sound { SoundButton }
 import ./views/stage { Stage }
 import ./views/standings { Standings }

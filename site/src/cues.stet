@@ -23,7 +23,7 @@ fn timeline(run: Run) -> List<(F64, Cue)> {
   }
 
   for gate, _ in run.sheet.splits {
-    clock = run.sheet.clock_at(gate) else continue
+    clock = run.sheet.clock_at_gate(gate) else continue
     cues.push((F64(clock.units) / 100.0, if gate == 3 { :finish } else { :gate }))
   }
 

@@ -12,6 +12,7 @@ import ./tracks { Track }
 
 pub const heat_count = 6
 
+// The number of a heat.
 pub type Heat = Int where 1 <= it <= heat_count
 
 pub table track_of(heat: Heat) -> Track {
@@ -26,35 +27,35 @@ pub const easy_mark = 20
 pub fn points_for(mark: Mark) -> Points { max(0, mark - easy_mark) }
 
 // The rule is written out again here, so that it doesn't rest on the functions that apply it.
-spec fn is_left_by(heat: Entry, legs: Tiredness) -> Bool {
+spec fn is_left_by(entry: Entry, legs: Tiredness) -> Bool {
   every seat in 0..seat_count {
-    (athlete, mark) = (heat.plan.order[seat], heat.plan.marks[seat])
-    points = heat.crew.tiredness.points(athlete) + if mark > 20 { mark - 20 } else { 0 }
-    legs.points(athlete) == if heat.number == 2 or heat.number == 4 { points / 2 } else { points }
+    (athlete, mark) = (entry.plan.order[seat], entry.plan.marks[seat])
+    points = entry.crew.tiredness.points(athlete) + if mark > 20 { mark - 20 } else { 0 }
+    legs.points(athlete) == if entry.number == 2 or entry.number == 4 { points / 2 } else { points }
   }
 }
 
 // How tired a heat leaves the athletes who ran it.
-pub fn tiredness_after(heat: Entry) -> Tiredness {
-  claim is_left_by(heat, result)
+pub fn tiredness_after(entry: Entry) -> Tiredness {
+  claim is_left_by(entry, result)
 
   Tiredness {
-    bruno: points_after(heat, :bruno),
-    ingrid: points_after(heat, :ingrid),
-    kofi: points_after(heat, :kofi),
-    pip: points_after(heat, :pip),
+    bruno: points_after(entry, :bruno),
+    ingrid: points_after(entry, :ingrid),
+    kofi: points_after(entry, :kofi),
+    pip: points_after(entry, :pip),
   }
 }
 
-fn points_after(heat: Entry, athlete: Athlete) -> Points {
-  points = heat.crew.tiredness.points(athlete) + points_for(heat.plan.mark_of(athlete))
-  if heat.number is 2 | 4 { points / 2 } else { points }
+fn points_after(entry: Entry, athlete: Athlete) -> Points {
+  points = entry.crew.tiredness.points(athlete) + points_for(entry.plan.mark_of(athlete))
+  if entry.number is 2 | 4 { points / 2 } else { points }
 }
 
-// An entry's number is its heat.
+// `heats` has an entry for each heat that's been run, and an entry's number is its heat.
 pub type Campaign { pub readonly heats: List<Entry> }
   claim @heats.size <= heat_count
-  claim every at, heat in @heats { heat.number == at + 1 }
+  claim every at, entry in @heats { entry.number == at + 1 }
   // Everyone starts fresh, and each heat's points are added once.
   claim if @heats.size > 0 { @heats[0].crew.tiredness == fresh }
   claim every at in 1..@heats.size { is_left_by(@heats[at - 1], @heats[at].crew.tiredness) }
@@ -71,7 +72,7 @@ pub fn Campaign.new() -> Campaign {
 
 // The heat that put the team out, if one has.
 pub fn Campaign.exit(self) -> Int? {
-  claim every at, heat in @heats { (heat.time() is none) == (result == at + 1) }
+  claim every at, entry in @heats { (entry.time() is none) == (result == at + 1) }
   claim if result is some(heat) { 1 <= heat == @heats.size }
 
   last = try @heats.last()
@@ -80,7 +81,7 @@ pub fn Campaign.exit(self) -> Int? {
 
 // This is none once the team is out, or has run them all.
 pub fn Campaign.next_heat(self) -> Heat? {
-  claim (result is none) == (@heats.size == 6 or any heat in @heats { heat.time() is none })
+  claim (result is none) == (@heats.size == 6 or any entry in @heats { entry.time() is none })
   claim if result is some(heat) { heat == @heats.size + 1 }
 
   if @exit() is not none { return none }
@@ -123,16 +124,18 @@ pub fn Campaign.up_to(self, count: Size) -> Campaign {
 
 // A team that's out has no total.
 pub fn Campaign.total(self) -> Seconds? {
-  claim (result is none) == any heat in @heats { heat.time() is none }
-  claim if result is some(total) { total.units == @heats.sum(heat => heat.time()?.units else 0) }
+  claim (result is none) == any entry in @heats { entry.time() is none }
+  claim if result is some(total) {
+    total.units == @heats.sum(entry => entry.time()?.units else 0)
+  }
 
   // No total stands if anyone was ever left behind.
   claim if result is not none {
-    every heat in @heats {
-      every athlete: Athlete { is_aboard(heat.crew, athlete) }
+    every entry in @heats {
+      every athlete: Athlete { is_aboard(entry.crew, athlete) }
     }
   }
 
   if @exit() is not none { return none }
-  Seconds.units(@heats.sum(heat => heat.sheet.total.units))
+  Seconds.units(@heats.sum(entry => entry.sheet.total.units))
 }

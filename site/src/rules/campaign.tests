@@ -3,7 +3,7 @@ import ./samples {
   bold, campaign_of, crashing_plan, plan_of, reordered, steady_plans, winning_plans, with_marks,
 }
 
-fn times(campaign: Campaign) -> List<Seconds?> { campaign.heats.map(heat => heat.time()) }
+fn times(campaign: Campaign) -> List<Seconds?> { campaign.heats.map(entry => entry.time()) }
 fn points(legs: Tiredness) -> [Int; 4] { [legs.bruno, legs.ingrid, legs.kofi, legs.pip] }
 
 test "a bold first heat tires the team, so that the same plan puts it out" {
@@ -30,7 +30,7 @@ test "six heats add up, and there's no seventh" {
 
   winning = campaign_of(winning_plans())
   expect times(winning) == [22.98, 23.12, 26.29, 26.34, 29.99, 30.04] and winning.total() == 158.76
-  expect winning.heats.map(heat => points(heat.crew.tiredness))
+  expect winning.heats.map(entry => points(entry.crew.tiredness))
     == [[0, 0, 0, 0], [2, 6, 9, 11], [2, 5, 7, 9], [4, 9, 14, 18], [3, 6, 10, 13], [5, 10, 17, 22]]
 }
 

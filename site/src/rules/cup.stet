@@ -17,7 +17,7 @@ pub fn Cup.is_under_way(self) -> Bool { not @ours.heats.is_empty() and not @is_o
 // Our total, if six heats stand.
 pub fn Cup.final_total(self) -> Seconds? {
   claim (result is not none)
-    == (@ours.heats.size == 6 and every heat in @ours.heats { heat.time() is not none })
+    == (@ours.heats.size == 6 and every entry in @ours.heats { entry.time() is not none })
   claim result is none or result == @ours.total()
 
   if @ours.heats.size == heat_count { @ours.total() } else { none }

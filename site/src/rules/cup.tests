@@ -37,13 +37,13 @@ test "any Cup goes as a plain account of it says" (choices: [Choices; 6]) {
   for at, choice in choices {
     var plan = choice.plan()
     for seat, mark in choice.marks.sorted() { plan.set_mark(seat, 8 + 2 * seat + mark / 3) }
-    heat = cup.run_heat(at + 1, plan)
-    expect (heat is none) == is_out and cup.run_heat(at + 1, plan) is none
+    run = cup.run_heat(at + 1, plan)
+    expect (run is none) == is_out and cup.run_heat(at + 1, plan) is none
     if is_out { continue }
 
     [bruno, ingrid, kofi, pip] = points
     plain = Run(Course(tracks[at]), plan, legs: Tiredness { bruno, ingrid, kofi, pip })
-    expect heat?.crew == plain.crew and heat?.sheet == plain.sheet
+    expect run?.crew == plain.crew and run?.sheet == plain.sheet
     is_out = plain.time() is none
     hundredths += plain.sheet.total.units
     expect cup.ours.total()?.units == if is_out { none } else { some(hundredths) }

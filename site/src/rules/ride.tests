@@ -86,7 +86,7 @@ fn compare(track: Track, plan: Plan, legs: Tiredness = fresh) {
 
   expect real.sheet.splits.size == plain.clocks.size
   for gate, clock in plain.clocks {
-    expect F64(real.sheet.clock_at(gate)?.units else 0).is_near(clock, 0.500001)
+    expect F64(real.sheet.clock_at_gate(gate)?.units else 0).is_near(clock, 0.500001)
   }
 
   is_whole = plain.pushers.all(pusher => pusher.fate == :aboard)

@@ -83,7 +83,7 @@ pub fn Run.blows(self) -> List<Incident> {
 }
 
 // What the race's clock shows at a time in the recording. It stops when the race ends.
-pub fn Run.clock_at(self, seconds: F64) -> Seconds { reading(min(seconds, @end_of_race())) }
+pub fn Run.clock_at_time(self, seconds: F64) -> Seconds { reading(min(seconds, @end_of_race())) }
 
 fn Run.is_racing(self) -> Bool { @crash is none and not @sheet.is_finished() }
 fn Run.latest(self) -> Frame { @frames[@frames.size - 1] }

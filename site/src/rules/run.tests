@@ -67,7 +67,7 @@ test "any plan gives a run that keeps the rules" (track: Track, choices: Choices
   expect run.frames.size < most_ticks / 2 and run.latest().sled.speed == 0.0
   expect run.sheet.is_finished() == (run.crash is none)
   expect run.end_of_race() <= run.duration()
-  if run.sheet.is_finished() { expect run.clock_at(run.duration()) == run.sheet.total }
+  if run.sheet.is_finished() { expect run.clock_at_time(run.duration()) == run.sheet.total }
   expect run.latest().sled.distance < track.length + 90.0
 
   var last_boarding = 0.0
@@ -85,7 +85,7 @@ test "any plan gives a run that keeps the rules" (track: Track, choices: Choices
   }
 
   for gate, _ in run.sheet.splits {
-    clock = F64(run.sheet.clock_at(gate)?.units else 0) / 100.0
+    clock = F64(run.sheet.clock_at_gate(gate)?.units else 0) / 100.0
     expect clock.is_near(run.seconds_to(track.gates()[gate]) else 0.0, 0.00501)
   }
 }

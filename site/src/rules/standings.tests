@@ -41,9 +41,9 @@ test "the rivals finish without us, and those who are out come last, the latest 
 
 test "Hotheads board right on a tired limit twice, and aren't seen to go out until our heat 4" {
   heats = entrant_of(:hotheads).campaign.heats
-  expect heats.map(heat => heat.time()) == [22.98, 23.03, 26.31, none]
-  expect heats[1..].map(heat => heat.crew.tiredness.catch_speed(:kofi)) == [421, 421, 412]
-  expect heats[1..].map(heat => heat.crew.places[2].jump()?.speed) == [421, 421, 420]
+  expect heats.map(entry => entry.time()) == [22.98, 23.03, 26.31, none]
+  expect heats[1..].map(entry => entry.crew.tiredness.catch_speed(:kofi)) == [421, 421, 412]
+  expect heats[1..].map(entry => entry.crew.places[2].jump()?.speed) == [421, 421, 420]
   expect lines_after(steady_plans()[..3])[0] == "1 Hotheads 72.32 +0.00"
   expect lines_after(steady_plans()[..4])[5] == "Hotheads out 4"
 }
@@ -62,7 +62,7 @@ test "equal totals share a place and its medal, and the next place is skipped" {
 }
 
 test "Alpine Express can be beaten" {
-  expect entrant_of(:alpine_express).campaign.heats.map(heat => heat.time())
+  expect entrant_of(:alpine_express).campaign.heats.map(entry => entry.time())
     == [23.06, 23.09, 26.32, 26.33, 30.00, 30.03]
   expect lines_after(winning_plans())[..2]
     == ["1 Our team 158.76 +0.00", "2 Alpine Express 158.83 +0.07"]

@@ -42,7 +42,7 @@ pub fn Timesheet.pass_gate(edit self, clock: Seconds) {
 }
 
 // What the clock read at a gate, if the sled got that far.
-pub fn Timesheet.clock_at(self, gate: Size) -> Seconds? {
+pub fn Timesheet.clock_at_gate(self, gate: Size) -> Seconds? {
   claim (result is none) == (gate >= @splits.size)
   claim if result is some(clock) { clock.units == @splits[..gate + 1].sum(split => split.units) }
   claim if gate == @splits.size - 1 { result == @total }

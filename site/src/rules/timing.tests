@@ -19,7 +19,7 @@ fn crew_with_last_gap(last_gap: Int) -> Crew {
 test "splits are the differences between the clock's readings" {
   sheet = sheet_of([7.01, 15.00, 20.99, 26.10])
   expect sheet.splits == [7.01, 7.99, 5.99, 5.11]
-  expect sheet.clock_at(2) == 20.99 and sheet.clock_at(4) is none
+  expect sheet.clock_at_gate(2) == 20.99 and sheet.clock_at_gate(4) is none
 }
 
 test "a time needs all four athletes and all four gates" {

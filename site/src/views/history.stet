@@ -7,7 +7,7 @@ import ../rules/entry { Entry }
 import ../rules/medals { medal_for }
 import ../rules/timing { Seconds }
 import ../words
-import ./result { MedalBadge }
+import ./medal { MedalBadge }
 import ./sharing { ChallengeButton }
 
 // The figures that the table can be sorted by.

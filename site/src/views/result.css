@@ -11,11 +11,6 @@ h2 { display: flex; gap: 8px; align-items: center; font-size: 1.35rem; font-styl
 .held { margin-top: 2px; color: var(--record); font-weight: 700 }
 .advice { margin-top: 6px; color: #cdd7ee }
 
-.medal { display: inline-flex; vertical-align: middle }
-.bronze { color: #e39a62 }
-.silver { color: #d5deee }
-.gold { color: #ffd23f }
-
 @keyframes rise { from { opacity: 0; translate: 0 16px } }
 
 @media (max-width: 1259px) {

@@ -1,5 +1,4 @@
 // The cards at the foot of the picture: what to aim for before a run, and how it went afterward.
-import icons { Icon }
 import ../coach
 import ../game
 import ../rules/campaign { heat_count }
@@ -7,12 +6,7 @@ import ../rules/medals { Medal, medal_for, next_medal }
 import ../rules/standings { field_of, medal_at, standings_of }
 import ../rules/timing { Seconds, Section }
 import ../words
-
-pub view MedalBadge(medal: Medal) {
-  <span class="medal {medal.name}" role="img" aria-label="{medal.label} medal">
-    <Icon name={icons.medal}/>
-  </span>
-}
+import ./medal { MedalBadge }
 
 pub view Briefing() {
   <div class="briefing glass">
@@ -48,7 +42,7 @@ pub view Result() {
       if game.heat is some(heat) {
         <HeatTime heat={heat} time={time}/>
       } else {
-        <Standing time={time}/>
+        <RunTime time={time}/>
       }
     } else {
       <h2 class="behind">"No time"</h2>
@@ -61,7 +55,7 @@ pub view Result() {
   </div>
 }
 
-view Standing(time: Seconds) {
+view RunTime(time: Seconds) {
   live is_best = game.best?.number == game.run_number
 
   <h2>

@@ -6,7 +6,7 @@ import ../rules/timing { Seconds, Section }
 import ../words
 
 pub view Scoreboard() {
-  live shown: Seconds = game.run.clock_at(game.clock)
+  live shown: Seconds = game.run.clock_at_time(game.clock)
   live is_void = game.phase == :over and game.run.time() is none
 
   <div class="scoreboard glass">
@@ -14,7 +14,7 @@ pub view Scoreboard() {
     <p class="clock" class.void={@is_void} role="timer">"{@shown}"</p>
     <ol aria-label="Splits">
       for gate, section in Section.all key section {
-        is_passed = game.run.sheet.clock_at(gate) is some(reading) and reading <= @shown
+        is_passed = game.run.sheet.clock_at_gate(gate) is some(reading) and reading <= @shown
         <li>
           <span>{section.label}</span>
           if is_passed { <Split gate={gate}/> } else { <span class="split">"–"</span> }

@@ -6,7 +6,7 @@ import ../game
 import ../rules/campaign { heat_count }
 import ../rules/standings { Standing }
 import ../words
-import ./result { MedalBadge }
+import ./medal { MedalBadge }
 
 data Row { team: Text }
 Row is fields.Fields
@@ -74,8 +74,8 @@ view Cell(line: Standing, field: Str) {
         if own.place == 1 { "Leader" } else { {words.margin(own.gap)} }
       </span>
     }
-    else => if campaign.heats.first_where(heat => "{heat.number}" == field) is some(heat) {
-      if heat.time() is some(time) { "{time}" } else { <span class="behind">"No time"</span> }
+    else => if campaign.heats.first_where(entry => "{entry.number}" == field) is some(entry) {
+      if entry.time() is some(time) { "{time}" } else { <span class="behind">"No time"</span> }
     } else {
       "–"
     }
