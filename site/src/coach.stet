@@ -14,10 +14,8 @@ const call_seconds = 1.6
 // The latest mishap, for a moment after it happens.
 pub fn commentary(run: Run, seconds: F64) -> Text? {
   var calls = run.scrapes.map(scrape => (scrape.seconds, Text("Into the lip!")))
-  for seat, place in run.crew.places {
-    if place is :missed(jump) and run.takeoffs[seat] is some(takeoff) {
-      calls.push((takeoff.seconds, "{jump.athlete.label} misses the sled!"))
-    }
+  for miss in run.misses() {
+    calls.push((miss.seconds, "{miss.jump.athlete.label} misses the sled!"))
   }
 
   calls.retain(((at, _)) => 0.0 <= seconds - at < call_seconds)
@@ -30,7 +28,7 @@ pub fn mishap(run: Run) -> Text? {
     return "Overturned {whereabouts(run.track, crash.sled.distance)}"
   }
 
-  names = misses(run).map(jump => Text(jump.athlete.label))
+  names = run.misses().map(miss => Text(miss.jump.athlete.label))
   if names.size == seat_count { return "The sled went down alone" }
   last = try names.last()
   if names.size == 1 { return "{last} was left behind" }
@@ -39,8 +37,8 @@ pub fn mishap(run: Run) -> Text? {
 
 // `heat` is none for a practice run.
 pub fn advice(run: Run, heat: Heat? = none) -> Text {
-  if misses(run).first() is some(jump) {
-    return "{why_missed(jump, run.crew.tiredness)} Try an earlier mark."
+  if run.misses().first() is some(miss) {
+    return "{why_missed(miss.jump, run.crew.tiredness)} Try an earlier mark."
   }
 
   if run.crash is not none {
@@ -48,10 +46,6 @@ pub fn advice(run: Run, heat: Heat? = none) -> Text {
   }
 
   "{on_the_push(run, heat)} {on_the_ride(run)}"
-}
-
-fn misses(run: Run) -> List<Jump> {
-  run.crew.places.filter_map(place => if place is :missed(jump) { some(jump) } else { none })
 }
 
 fn why_missed(jump: Jump, legs: Tiredness) -> Text {
@@ -91,7 +85,7 @@ fn should_run_further(run: Run, heat: Heat?, first: Seat) -> Bool {
 
 // Only the last athlete can run further without making the sled harder for another to catch.
 fn on_the_push(run: Run, heat: Heat?) -> Text {
-  (jumps, legs) = (run.crew.places.filter_map(place => place.jump()), run.crew.tiredness)
+  (jumps, legs) = (run.takeoffs().map(takeoff => takeoff.jump), run.crew.tiredness)
   if jumps.all(jump => was_easy(jump, legs)) {
     if not should_run_further(run, heat, 0) { return "Everyone got in with ease." }
     return "Everyone got in with ease, so they can all run further."

@@ -17,9 +17,8 @@ pub fn cues_between(run: Run, from: F64, to: F64) -> List<Cue> {
 
 fn timeline(run: Run) -> List<(F64, Cue)> {
   var cues = run.blows().map(blow => (blow.seconds, Cue.blow))
-  for seat, takeoff in run.takeoffs {
-    jump = takeoff else continue
-    cues.push((jump.seconds, if run.crew.places[seat].is_taken() { :boarding } else { :miss }))
+  for takeoff in run.takeoffs() {
+    cues.push((takeoff.seconds, if takeoff.is_aboard { :boarding } else { :miss }))
   }
 
   for gate, _ in run.sheet.splits {

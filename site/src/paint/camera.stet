@@ -41,11 +41,9 @@ pub fn chasing(course: Course, run: Run, seconds: F64, width: F64, height: F64) 
 // The camera hangs back for a moment to watch anyone who misses. This runs from 0 to 1.
 fn lingering_at(run: Run, seconds: F64) -> F64 {
   var most = 0.0
-  for seat, place in run.crew.places {
-    if place is :missed(_) and run.takeoffs[seat] is some(takeoff) {
-      since = seconds - takeoff.seconds
-      most = max(most, ease(since, 0.0, 1.2) - ease(since, 1.8, 3.6))
-    }
+  for miss in run.misses() {
+    since = seconds - miss.seconds
+    most = max(most, ease(since, 0.0, 1.2) - ease(since, 1.8, 3.6))
   }
 
   most

@@ -94,15 +94,14 @@ fn Chart.paint_line(self, run: Run, seconds: F64, thickness: F64, color: Color) 
 // pixel apart, so each seat's head has a row of its own above the start. Each blow to the lip is
 // red.
 fn Chart.paint_incidents(self, run: Run, seconds: F64) {
-  for seat, takeoff in run.takeoffs {
-    if takeoff is some(jump) and jump.seconds <= seconds {
-      (foot, suit) = (@place(jump.sled), suit_color(run.plan.order[seat]).css())
-      head = Pixel { x: foot.x, y: 5.0 + 10.0 * F64(seat) }
-      @pen.fill_style = suit
-      @pen.fill_rect(head.x - 0.5, head.y, 1, foot.y - head.y)
-      dot(@pen, head, 4.5, suit)
-      if not run.crew.places[seat].is_taken() { dot(@pen, head, 2.8, ink.css()) }
-    }
+  for takeoff in run.takeoffs() {
+    if takeoff.seconds > seconds { continue }
+    (foot, suit) = (@place(takeoff.sled), suit_color(takeoff.jump.athlete).css())
+    head = Pixel { x: foot.x, y: 5.0 + 10.0 * F64(takeoff.seat) }
+    @pen.fill_style = suit
+    @pen.fill_rect(head.x - 0.5, head.y, 1, foot.y - head.y)
+    dot(@pen, head, 4.5, suit)
+    if not takeoff.is_aboard { dot(@pen, head, 2.8, ink.css()) }
   }
 
   for blow in run.blows() {

@@ -4,7 +4,7 @@ import ../rules/athletes { Athlete }
 import ../rules/course { Course, trough_radius }
 import ../rules/crew { seat_forward, seat_right }
 import ../rules/plan { Seat }
-import ../rules/run { Incident, Run }
+import ../rules/run { Run, Takeoff }
 import ../rules/space { Vector, ease, up }
 import ./bobsled { Chassis }
 import ./brush { Brush }
@@ -43,11 +43,11 @@ pub fn pose_of(course: Course, run: Run, seat: Seat, chassis: Chassis, seconds: 
   stride = 2.3 * (frame.sled.distance - frame.gaps[seat]) + 1.9 * F64(seat)
   on_foot = running(footing, stride, side_of(seat))
 
-  takeoff = run.takeoffs[seat] else return on_foot
-  landed = if run.crew.places[seat].is_taken() {
+  takeoff = run.takeoff(seat) else return on_foot
+  landed = if takeoff.is_aboard {
     seated(chassis, seat)
   } else {
-    sprawled(course, seat, takeoff, frame.gaps[seat], max(0.0, seconds - takeoff.seconds))
+    sprawled(course, takeoff, frame.gaps[seat], max(0.0, seconds - takeoff.seconds))
   }
 
   share = ease(seconds - takeoff.seconds, 0.0, leap_seconds)
@@ -102,11 +102,11 @@ fn seated(chassis: Chassis, seat: Seat) -> Pose {
 }
 
 // Someone who misses slides on their front, and drifts to the bottom of the trough as they slow.
-fn sprawled(course: Course, seat: Seat, takeoff: Incident, gap: F64, seconds: F64) -> Pose {
+fn sprawled(course: Course, takeoff: Takeoff, gap: F64, seconds: F64) -> Pose {
   fading = (-0.4 * seconds).exp()
   slide = 0.92 * takeoff.sled.speed * (1.0 - fading) / 0.4
-  station = course.at(takeoff.sled.distance + place_along(seat) - 0.55 - gap + slide)
-  swing = (takeoff.sled.swing + lane_of(seat)) * fading
+  station = course.at(takeoff.sled.distance + place_along(takeoff.seat) - 0.55 - gap + slide)
+  swing = (takeoff.sled.swing + lane_of(takeoff.seat)) * fading
   above = station.normal(swing)
   right = above.cross(station.ahead())
   ice = Chassis { origin: station.surface(swing), right, above, ahead: station.ahead() }

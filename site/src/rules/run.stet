@@ -2,7 +2,7 @@
 // those always give the same run, and the page only has to play it back.
 import ./athletes { Athlete }
 import ./course { Course }
-import ./crew { Crew, follows_order, is_aboard, is_true_balance, true_kilograms }
+import ./crew { Crew, Jump, follows_order, is_aboard, is_true_balance, true_kilograms }
 import ./plan { Mark, Plan, Seat, seat_count }
 import ./pushing
 import ./sled { Load, Sled }
@@ -23,13 +23,17 @@ pub data Frame { sled: Sled = Sled {}, gaps: [F64; 4] = [0.0; 4] }
 // When something happened, and where the sled was.
 pub data Incident { seconds: F64, sled: Sled }
 
+// One athlete's jump: when and where it was made, and how it went.
+pub data Takeoff { seat: Seat, seconds: F64, sled: Sled, jump: Jump, is_aboard: Bool }
+
+// `crew` is saved with an entry, and `jumped_at` isn't. `takeoff` gives the two as one.
 pub type Run {
   pub readonly track: Track,
   pub readonly plan: Plan,
   pub readonly frames: List<Frame>,
   pub readonly crew: Crew,
   pub readonly sheet: Timesheet,
-  pub readonly takeoffs: [Incident?; 4] = [none, none, none, none],
+  jumped_at: [Incident?; 4] = [none, none, none, none],
   pub readonly scrapes: List<Incident> = [],
   pub readonly crash: Incident? = none,
 }
@@ -76,6 +80,26 @@ pub fn Run.duration(self) -> F64 { F64(@frames.size - 1) * tick }
 
 // When the sled finished or crashed. The rest of the recording shows it coming to a stop.
 pub fn Run.end_of_race(self) -> F64 { @crash?.seconds else F64(@sheet.total.units) / 100.0 }
+
+// The jump for a seat, if its athlete got as far as their mark.
+pub fn Run.takeoff(self, seat: Seat) -> Takeoff? {
+  claim if result is some(found) {
+    found.seat == seat
+      and found.jump.athlete == @plan.order[seat]
+      and @crew.places[seat]
+        == if found.is_aboard { :taken(found.jump) } else { :missed(found.jump) }
+  }
+
+  (Incident { seconds, sled }, place) = (try @jumped_at[seat], @crew.places[seat])
+  Takeoff { seat, seconds, sled, jump: try place.jump(), is_aboard: place.is_taken() }
+}
+
+// Every jump, in the order of the seats.
+pub fn Run.takeoffs(self) -> List<Takeoff> {
+  List.filled_by(seat_count, seat => @takeoff(seat)).filter_map(found => found)
+}
+
+pub fn Run.misses(self) -> List<Takeoff> { @takeoffs().filter(found => not found.is_aboard) }
 
 // Every meeting with the lip, including one that turned the sled over.
 pub fn Run.blows(self) -> List<Incident> {
@@ -208,7 +232,7 @@ fn Run.jump(edit self, seat: Seat, gap: F64, edit sled: Sled) {
   claim identical(sled, Sled { ..old sled, swing_rate: sled.swing_rate })
 
   athlete = @plan.order[seat]
-  @takeoffs[seat] = @incident(sled)
+  @jumped_at[seat] = @incident(sled)
   @crew.try_boarding(seat, pushing.measure_jump(athlete, gap, sled.speed))
   if @crew.places[seat].is_taken() {
     sled.rock(athlete.kilograms, @load(), is_from_left: crew.seat_right[seat] < 0)

@@ -21,6 +21,13 @@ test "an athlete can miss by reach alone, or by speed alone" {
   expect fast is :missed(outrun) and outrun.is_within_reach()
 }
 
+test "each takeoff says who jumped and how it went, and the misses are among them" {
+  run = on_meadow([20, 36, 38, 40])
+  expect run.takeoffs().map(takeoff => (takeoff.seat, takeoff.jump.athlete, takeoff.is_aboard))
+    == [(0, :bruno, true), (1, :ingrid, false), (2, :kofi, false), (3, :pip, true)]
+  expect run.misses() == run.takeoffs()[1..3]
+}
+
 test "a sled that's an athlete short is timed, but the time doesn't stand" {
   run = on_meadow([22, 26, 30, 56])
   expect run.sheet.is_finished() and run.time() is none
@@ -34,7 +41,7 @@ test "from a miss onward, the sled rides as if that athlete had never been there
     each((on_meadow([22, 26, 30, 56]), 531, 202, -51), (on_meadow([50, 52, 54, 56]), 210, 0, 0))
   load = Load { kilograms, balance: crew.Balance { forward, right } }
   course = Course(:meadow)
-  missed_at = run.frames.find_where(frame => frame.sled == run.takeoffs[3]?.sled)
+  missed_at = run.frames.find_where(frame => frame.sled == run.takeoff(3)?.sled)
     else panic("the miss moved the sled")
 
   var sled = copy run.frames[missed_at].sled
@@ -72,7 +79,7 @@ test "any plan gives a run that keeps the rules" (track: Track, choices: Choices
 
   var last_boarding = 0.0
   for seat, place in run.crew.places {
-    (some(jump), some(takeoff)) = (place.jump(), run.takeoffs[seat]) else panic("nobody jumped")
+    (some(jump), some(takeoff)) = (place.jump(), run.takeoff(seat)) else panic("nobody jumped")
     gap = takeoff.sled.distance - F64(run.plan.marks[seat])
 
     // The jump was judged at the athlete's mark, by the sled's true speed and distance.

@@ -1,5 +1,6 @@
 // The clock, the splits and the speed, which are laid over the picture during a run.
 import ../game
+import ../rules/plan { Seat }
 import ../rules/pushing { gun_speed }
 import ../rules/run { Run }
 import ../rules/timing { Seconds, Section }
@@ -65,8 +66,8 @@ pub view Speedometer() {
 
 type State = pushing | aboard | missed
 
-fn state_of(run: Run, seat: Int, seconds: F64) -> State {
-  takeoff = run.takeoffs[seat] else return :pushing
+fn state_of(run: Run, seat: Seat, seconds: F64) -> State {
+  takeoff = run.takeoff(seat) else return :pushing
   if seconds < takeoff.seconds { return :pushing }
-  if run.crew.places[seat].is_taken() { :aboard } else { :missed }
+  if takeoff.is_aboard { :aboard } else { :missed }
 }
