@@ -12,6 +12,12 @@
   --ahead: #5fe3a1;
   --behind: #ff8f8f;
   --record: #cdb4ff;
+  --gold: #ffd23f;
+  --silver: #d5deee;
+  --bronze: #e39a62;
+
+  /* The ghost's color, which is `gold` in paint/color.stet. It also heads the plan for a heat. */
+  --amber: #ffb800;
 }
 
 /* The ready-made parts take their surfaces from these. */
@@ -43,7 +49,7 @@ html, body { background: var(--night); font-variant-numeric: tabular-nums }
 .masthead h1 { font-size: 1.5rem; font-style: italic; font-weight: 800; text-transform: uppercase }
 .masthead p { margin: 0; color: var(--faint) }
 
-
+.panel { padding: 12px 14px; border-radius: 14px; background: var(--panel) }
 .glass { background: rgb(11 18 38 / 84%); border: 0; color: white }
 
 .venue { display: grid; grid-template-columns: minmax(0, 1fr) 360px; gap: 12px 16px; padding: 0 }

@@ -1,10 +1,4 @@
-.history {
-  grid-column: 1 / -1;
-  min-width: 0;
-  padding: 12px 14px;
-  border-radius: 14px;
-  background: var(--panel);
-}
+.history { grid-column: 1 / -1; min-width: 0 }
 
 header { display: flex; flex-wrap: wrap; gap: 8px; align-items: center; justify-content: space-between; margin-bottom: 8px }
 
@@ -14,7 +8,7 @@ header { display: flex; flex-wrap: wrap; gap: 8px; align-items: center; justify-
 .time .behind { font-weight: 400 }
 .jump { padding: 1px 7px; border-radius: 99px; background: var(--raised); color: var(--suit); font-size: 0.78rem; white-space: nowrap }
 .failed { color: var(--faint); text-decoration: line-through var(--behind) 2px }
-[aria-pressed="true"] { color: #ffb800 }
+[aria-pressed="true"] { color: var(--amber) }
 
 /* The table's rows become cards at this width, and would give each figure a line of its own. */
 @media (max-width: 48rem) {

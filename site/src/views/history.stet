@@ -49,7 +49,7 @@ pub view History() {
   live rows = game.entries.map(row_of)
   live table = data_table.table(@rows, row => "{row.number}", @columns, default_sort: "-number")
 
-  <section class="history">
+  <section class="history panel">
     <header>
       <h2>
         if game.is_in_cup { "Our heats" } else { "Runs on {game.track.label}" }

@@ -49,7 +49,7 @@ pub view LineChart() {
     Window.scroll_into_view("scene")
   }
 
-  <section class="lines">
+  <section class="lines panel">
     <header>
       <h2>"The line"</h2>
       <small>

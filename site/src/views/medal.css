@@ -1,4 +1,4 @@
 .medal { display: inline-flex; vertical-align: middle }
-.bronze { color: #e39a62 }
-.silver { color: #d5deee }
-.gold { color: #ffd23f }
+.bronze { color: var(--bronze) }
+.silver { color: var(--silver) }
+.gold { color: var(--gold) }

@@ -5,8 +5,6 @@
   gap: clamp(14px, 10dvh - 62px, 36px);
   align-content: start;
   padding: 14px;
-  border-radius: 14px;
-  background: var(--panel);
 
   /* A drag that outlasts its slider would otherwise select all of this text. */
   user-select: none;
@@ -24,7 +22,7 @@ header { display: flex; gap: 8px; align-items: baseline; justify-content: space-
 
 .legs { display: flex; gap: 8px; justify-content: space-between; margin: 0 }
 .tired strong { color: #ffb86b }
-.heat h2 { color: #ffb800 }
+.heat h2 { color: var(--amber) }
 
 .limits { display: grid; grid-template-columns: 1fr 1.15fr; gap: 12px }
 .gauge { white-space: nowrap }

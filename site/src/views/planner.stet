@@ -12,7 +12,7 @@ import ./slider { Slider }
 const gauge_floor = 250
 
 pub view Planner() {
-  <aside class="planner" aria-label="Your plan">
+  <aside class="planner panel" aria-label="Your plan">
     if game.is_in_cup {
       <header class="heat">
         <h2>

@@ -1,6 +1,6 @@
-.gold { --metal: #ffd23f; --height: 138px }
-.silver { --metal: #d5deee; --height: 116px }
-.bronze { --metal: #e39a62; --height: 96px }
+.gold { --metal: var(--gold); --height: 138px }
+.silver { --metal: var(--silver); --height: 116px }
+.bronze { --metal: var(--bronze); --height: 96px }
 .unplaced { --metal: var(--faint) }
 
 .podium {

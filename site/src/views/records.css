@@ -1,4 +1,4 @@
-.records { grid-column: 1 / -1; padding: 12px 14px; border-radius: 14px; background: var(--panel) }
+.records { grid-column: 1 / -1 }
 p { margin: 8px 0 0; color: var(--faint) }
 
 dl { display: grid; grid-template-columns: repeat(4, 1fr) 1.6fr; gap: 6px; margin: 8px 0 0 }

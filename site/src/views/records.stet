@@ -3,7 +3,7 @@ import ../game
 import ../rules/timing { Seconds, Section }
 
 pub view SectionRecords() {
-  <section class="records">
+  <section class="records panel">
     <h2>"Section records"</h2>
     if game.records is some(records) {
       <dl>

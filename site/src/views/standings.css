@@ -1,4 +1,4 @@
-.standings { container-type: inline-size; min-width: 0; padding: 12px 14px 8px; border-radius: 14px; background: var(--panel) }
+.standings { container-type: inline-size; min-width: 0; padding-bottom: 8px }
 header { display: flex; flex-wrap: wrap; gap: 4px 12px; align-items: center }
 h2 { margin: 0 }
 .best { display: flex; flex: 1; gap: 4px; align-items: center; white-space: nowrap }
@@ -6,7 +6,7 @@ h2 { margin: 0 }
 .standings :global(td) { height: auto; padding-block: 5px }
 .standings :global(tr:has(.ours)) { --row-background: var(--raised); background: var(--raised) }
 .place, .team, .total { font-weight: 700 }
-.ours { color: #ffd23f }
+.ours { color: var(--gold) }
 .total.behind { font-weight: 400 }
 
 /* Where ten columns won't fit, a team's heats go on a line under its place, name, total and gap. */
@@ -19,6 +19,6 @@ h2 { margin: 0 }
   .standings :global(tr > :nth-child(9)) { grid-area: 1 / span 3 }
   .standings :global(tr > :nth-child(10)) { grid-area: 1 / span 2 }
   .place, .team, .total { color: white; font-size: 0.88rem }
-  .ours { color: #ffd23f }
+  .ours { color: var(--gold) }
   .total.behind { color: var(--behind) }
 }

@@ -24,7 +24,7 @@ pub view Standings() {
   live rows = game.standings.map(line => Row { team: line.entrant.name() })
   live table = data_table.table(@rows, row => row.team, @columns)
 
-  <section class="standings">
+  <section class="standings panel">
     <header>
       <h2>
         if game.cup.is_over() { "Final standings" } else { "Standings" }
