@@ -6,6 +6,7 @@ import ./rules/cup { Cup }
 import ./rules/logbook { Logbook }
 import ./rules/medals { medal_for }
 import ./rules/tracks { Track }
+import ./views/double_press
 import ./views/history { History }
 import ./views/lines { LineChart }
 import ./views/medal { MedalBadge }
@@ -20,6 +21,8 @@ claim never uses Logbook.record except [game.start_practice]
 claim never uses Cup.start_again except [game.offer_new_cup]
 
 const venues: List<Venue> = Track.all.map(track => Venue.practice(track)) + [Venue.cup]
+
+task guard_whole_page { await double_press.drop_stray_presses() }
 
 view Page() {
   <div class="page dark">

@@ -1,6 +1,12 @@
-// A press can move its own control away, as Watch does by scrolling up to the picture. The rest of
-// a double click or tap then strays onto whatever has taken its place. Stet drops a stray click,
-// but by then a slider has been set and the focus has moved, so this drops the whole press.
+// The second half of a double click or tap can do harm in two ways.
+//
+// - It *strays* if the first half moved its control away, as Watch does by scrolling up to the
+//   picture. It then lands on whatever has taken that place. app.stet has `drop_stray_presses`
+//   guard the whole page, so a new button needs nothing for this. Only a control that acts on the
+//   pointer's own events, as Slider does, has to check `is_stray`.
+// - It *repeats* if it lands on the same control. That suits a toggle such as Compare, and is
+//   harmless where twice is the same as once, as with Use plan. Any other button should ignore a
+//   click that `is_repeat`, as PlayButton does.
 import browser
 
 // A press follows on from the last if it's within this time, and this many pixels.
@@ -18,7 +24,11 @@ var released_at = Clock.monotonic()
 // Whether the latest press has strayed.
 pub var is_stray = false
 
-task drop_stray_presses {
+pub fn is_repeat(click: PointerEvent) -> Bool { click.click_count > 1 }
+
+// Stet drops a stray click, but by then a slider has been set and the focus has moved, so this
+// drops the whole press. It never returns.
+pub fn drop_stray_presses() {
   window.on_pointerdown(event => begin(event), capture: true)
   window.on_pointerup(event => end(event), capture: true)
   window.on_mousedown(event => drop_if_stray(event), capture: true)

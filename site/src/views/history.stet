@@ -8,6 +8,7 @@ import ../rules/medals { medal_for }
 import ../rules/timing { Seconds }
 import ../words
 import ./medal { MedalBadge }
+import ./play_button { PlayButton, show_picture }
 import ./sharing { ChallengeButton }
 
 // The figures that the table can be sorted by.
@@ -119,17 +120,13 @@ view PlanSummary(entry: Entry) {
 
 view Actions(entry: Entry) {
   <span class="actions">
-    <button
+    <PlayButton
       class="ghost small"
       aria-label="Watch {game.noun} {entry.number}"
-      on.click={
-        if event.click_count > 1 { return }
-        game.replay(entry.number)
-        Window.scroll_into_view("scene")
-      }
+      on.press={game.replay(entry.number)}
     >
       <Icon name={icons.play}/>"Watch"
-    </button>
+    </PlayButton>
     if game.is_in_cup { return }
     <button
       class="ghost small"
@@ -139,12 +136,13 @@ view Actions(entry: Entry) {
     >
       <Icon name={icons.ghost}/>"Compare"
     </button>
+    // Taking up a plan twice is the same as once, so this needn't be a PlayButton.
     <button
       class="ghost small"
       aria-label="Use the plan of run {entry.number}"
       on.click={
         game.adopt(entry.plan)
-        Window.scroll_into_view("scene")
+        show_picture()
       }
     >
       <Icon name={icons.undo_2}/>"Use plan"

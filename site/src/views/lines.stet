@@ -3,6 +3,7 @@ import browser
 import ../game
 import ../paint/chart { Lines, paint_chart }
 import ../rules/run { Run }
+import ./play_button { PlayButton }
 
 const earlier_lines = 5
 
@@ -43,10 +44,8 @@ pub view LineChart() {
 
   // A press by the keyboard has no place on the line, so it plays the run from the start.
   fn watch(event: PointerEvent) {
-    if event.click_count > 1 { return }
     share = if event.click_count == 0 { 0.0 } else { event.x / event.width }
     game.replay(@number else return, from: share * game.track.length)
-    Window.scroll_into_view("scene")
   }
 
   <section class="lines panel">
@@ -67,13 +66,13 @@ pub view LineChart() {
         if not @earlier.is_empty() { <li class="earlier">"others"</li> }
       </ul>
     </header>
-    <button
+    <PlayButton
       class="plain"
       aria-label="Watch this line"
       disabled={not @can_replay}
-      on.click={watch(event)}
+      on.press={watch(value)}
     >
       <canvas id="lines" on.mount={ResizeObserver(_ => @resizes += 1).observe(element)}></canvas>
-    </button>
+    </PlayButton>
   </section>
 }

@@ -27,6 +27,11 @@ pub view Slider(label: Str, reading: Str, low: Int, high: Int, setting: Int, on.
     if across.abs() > max(drag_distance, 2.0 * down.abs()) { accept() }
   }
 
+  // The page's guard drops only a stray mousedown or click, and a finger is lifted before either.
+  fn lift() {
+    if double_press.is_stray { regrip(:free) } else { accept() }
+  }
+
   fn accept() {
     if @held_back is some(wanted) { on.set(wanted) }
     regrip(:free)
@@ -47,7 +52,7 @@ pub view Slider(label: Str, reading: Str, low: Int, high: Int, setting: Int, on.
     on.input={hear(value)}
     on.pointerdown={regrip(if event.touch or event.pen { :undecided(event) } else { :free })}
     on.pointermove={follow(event)}
-    on.pointerup={if double_press.is_stray { regrip(:free) } else { accept() }}
+    on.pointerup={lift()}
     on.pointercancel={regrip(:scrolling)}
     on.touchend={regrip(:free)}
     on.touchcancel={regrip(:free)}

@@ -5,6 +5,7 @@ import ../coach
 import ../game
 import ../paint/scene { Scene }
 import ../paint/scenery { props_of }
+import ./play_button { PlayButton }
 import ./podium { Podium }
 import ./result { Briefing, HeatBriefing, Result }
 import ./scoreboard { Scoreboard, Speedometer }
@@ -76,17 +77,13 @@ view Buttons() {
     else => :push_off
   }
 
-  // The second click of a double click would otherwise skip the run that the first one started.
-  fn press(event: PointerEvent) {
-    if event.click_count > 1 { return }
+  fn press() {
     match @command {
       :push_off => game.push_off()
       :skip => game.skip_to_finish()
       :move_on => game.return_to_start()
       :new_cup => game.offer_new_cup()
     }
-
-    Window.scroll_into_view("scene")
   }
 
   // A held Enter would otherwise run through all six heats.
@@ -98,9 +95,9 @@ view Buttons() {
     if game.phase == :over and not game.is_in_cup {
       <button class="glass" on.click={game.return_to_start()}>"Back to the start"</button>
     }
-    <button
+    <PlayButton
       class={if @command == :skip { "glass" } else { "primary go" }}
-      on.click={press(event)}
+      on.press={press()}
       on.keydown.enter={ignore_if_held(event)}
     >
       <Icon name={if @command == :skip { icons.fast_forward } else { icons.play }}/>
@@ -111,6 +108,6 @@ view Buttons() {
         :move_on => "On to heat {game.planned_heat}"
         :new_cup => "Start a new Cup"
       }
-    </button>
+    </PlayButton>
   </div>
 }
