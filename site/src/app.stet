@@ -1,11 +1,12 @@
 import widgets/dialog
 import widgets/tabs
 import widgets/toasts
-import ./game { Venue }
+import ./game
 import ./rules/cup { Cup }
 import ./rules/logbook { Logbook }
 import ./rules/medals { medal_for }
 import ./rules/tracks { Track }
+import ./state/venue { Venue }
 import ./views/double_press
 import ./views/history { History }
 import ./views/lines { LineChart }

@@ -18,39 +18,27 @@ import ./rules/teams { Team, entrant_of }
 import ./rules/timing { Seconds, Section }
 import ./rules/tiredness { Tiredness, fresh }
 import ./rules/tracks { Track }
-
-pub type Phase = planning | racing | over
-
-pub type Venue = practice(Track) | cup
-
-// A run that's being played back. `number` is its entry in the logbook, or its heat in the Cup.
-data Playback { run: Run, number: Int, is_replay: Bool }
+import ./state/plans
+import ./state/playback { Playback }
+import ./state/venue { Venue }
 
 // The run that the one on show is compared with. Another team's has no number.
 pub data Rival { name: Text, number: Int?, run: Run }
 
-live last_track = storage.slot("track", Track.meadow)
-live plans = storage.slot("plans", Map<Track, Plan>())
 live books = storage.slot("logbooks", Map<Track, Logbook>())
-live was_in_cup = storage.slot("in_cup", false)
 live saved_cup = storage.slot("cup", Cup(), on.outside_change: drop_lost_heat())
 
 live challenge = accept(router.query("challenge") else "")
 
 // This doesn't follow the slots, so that another tab can't change the track in the middle of a run.
-pub var venue: Venue = if @challenge is none and @was_in_cup.value {
+pub var venue: Venue = if @challenge is none and venue.was_in_cup {
   :cup
 } else {
-  :practice(@challenge?.track else @last_track.value)
+  :practice(@challenge?.track else venue.last_track)
 }
-
-var playback: Playback? = none
 
 // The number of a run that the player has chosen to compare with, in place of the best.
 pub var pinned: Int? = none
-
-// How many seconds of the playback have gone by.
-pub var clock = 0.0
 
 pub live is_in_cup = @venue == :cup
 
@@ -66,7 +54,7 @@ pub live cup: Cup = if @is_in_cup and @unfinished is some(number) {
 pub live planned_heat: Heat = @cup.ours.next_heat() else @cup.ours.heats.size
 
 // The heat that's on show.
-pub live heat: Heat? = if @is_in_cup { @run_number else @planned_heat } else { none }
+pub live heat: Heat? = if @is_in_cup { playback.number else @planned_heat } else { none }
 
 pub live track = track_for(@heat)
 pub live planned_track = track_for(@planned_heat)
@@ -83,27 +71,12 @@ pub live tiredness: Tiredness = if @is_in_cup {
 }
 
 pub live course = Course(@track)
-pub live plan = @plans.value.get(@planned_track) else Plan()
+pub live plan = plans.plan_for(@planned_track)
 
 // Until the team pushes off, the picture shows the first frame of the run that they've planned.
-pub live run = @playback?.run else Run(@course, @plan)
-pub live run_number = @playback?.number
+pub live run = playback.shown?.run else Run(@course, @plan)
 
-pub live phase: Phase = match @playback {
-  none => :planning
-  some(shown) if @clock < shown.run.end_of_race() => :racing
-  some(_) => :over
-}
-
-pub live is_moving = @playback is not none and @clock < @run.duration()
-
-// A run is recorded as it sets off, so that nothing can interrupt that. It's kept out of sight
-// until it's over.
-live unfinished: Int? = if @phase == :racing and @playback?.is_replay == false {
-  @run_number
-} else {
-  none
-}
+live unfinished = playback.unfinished_at(@venue)
 
 // These are the runs that can be watched again: the track's logbook, or our heats in the Cup.
 pub live entries: List<Entry> = if @is_in_cup { @cup.ours.heats } else { entries_on(@track) }
@@ -150,7 +123,7 @@ fn pacesetter(number: Heat) -> Rival {
 
 // In practice, it's the pinned run, or else a friend's, or else the best other run, or else the
 // latest.
-live others = @entries.filter(entry => entry.number != @run_number)
+live others = @entries.filter(entry => entry.number != playback.number)
 live pinned_entry = @others.first_where(entry => entry.number == @pinned)
 
 pub live friend: Rival? = if @challenge is some(challenge)
@@ -183,7 +156,7 @@ task warn_of_unreadable_runs {
 }
 
 task warn_of_unreadable_plans {
-  run while @plans.is_unreadable
+  run while plans.is_unreadable
 
   warn_of_loss("Your saved plans couldn't be read, so they start afresh.")
 }
@@ -197,30 +170,12 @@ task warn_of_unreadable_cup {
 // This stays until it's dismissed, since it may come while the player is in another tab.
 fn warn_of_loss(message: Str) { toasts.show(message, kind: :warning, duration: 0s) }
 
-task play {
-  run while @is_moving
-
-  var last_frame = await Window.next_frame()
-  loop {
-    now = await Window.next_frame()
-
-    // A hidden tab gets no frames, and the run waits for it.
-    @clock = min(@clock + min(now - last_frame, 250.0) / 1000.0, @run.duration())
-    last_frame = now
-  }
-}
-
 pub fn choose_venue(choice: Venue) {
   if choice == @venue { return }
-  return_to_start()
+  playback.return_to_start()
   @venue = choice
   @pinned = none
-  remember_venue()
-}
-
-fn remember_venue() {
-  @was_in_cup.set(@is_in_cup)
-  if @venue is :practice(chosen) { @last_track.set(chosen) }
+  venue.remember(@venue)
 }
 
 pub fn toggle_pin(number: Int) {
@@ -228,37 +183,12 @@ pub fn toggle_pin(number: Int) {
 }
 
 pub fn drop_challenge() {
-  remember_venue()
+  venue.remember(@venue)
   router.replace("?")
 }
 
-pub fn aim(angle: Int) {
-  var changed = @plan
-  changed.aim(angle)
-  adopt(changed)
-}
-
-pub fn set_mark(seat: Seat, meters: Int) {
-  var changed = @plan
-  changed.set_mark(seat, meters)
-  adopt(changed)
-}
-
-pub fn reseat(from: Seat, to: Seat) {
-  var changed = @plan
-  changed.reseat(from, to)
-  adopt(changed)
-}
-
-// A run that's under way keeps the plan that it set off with.
-pub fn adopt(take next: Plan) {
-  here = @planned_track
-  @plans.change(saved => saved[here] = next)
-  if @phase == :over { return_to_start() }
-}
-
 pub fn push_off() {
-  if @phase == :racing { return }
+  if playback.phase == :racing { return }
   if @is_in_cup { start_heat() } else { start_practice() }
 }
 
@@ -277,8 +207,7 @@ fn start_heat() {
     return
   }
 
-  @playback = Playback { run: started, number, is_replay: false }
-  @clock = 0.0
+  playback.play(Playback { venue: @venue, number, run: started })
 }
 
 pub action offer_new_cup() {
@@ -295,15 +224,17 @@ pub action offer_new_cup() {
     if not is_agreed { return }
   }
 
-  return_to_start()
+  playback.return_to_start()
   @saved_cup.change(saved => saved.start_again())
 }
 
 // Another tab may start a new Cup while a heat of the old one is on show here.
 fn drop_lost_heat() {
   if not @is_in_cup { return }
-  shown = @playback else return
-  if not @saved_cup.value.ours.heats.has(Entry.of(shown.number, shown.run)) { return_to_start() }
+  shown = playback.shown else return
+  if not @saved_cup.value.ours.heats.has(Entry.of(shown.number, shown.run)) {
+    playback.return_to_start()
+  }
 }
 
 fn start_practice() {
@@ -318,23 +249,12 @@ fn start_practice() {
     toasts.show("This run won't be kept, since the logbook can't count any higher.", kind: :warning)
   }
 
-  @playback = Playback { run: started, number, is_replay: false }
-  @clock = 0.0
+  playback.play(Playback { venue: @venue, number, run: started })
 }
 
 // Plays a recorded run again, from a distance down the track.
 pub fn replay(number: Int, from: F64 = 0.0) {
   entry = @entries.first_where(other => other.number == number) else return
   again = entry.run_on(Course(track_for(Heat.of(number))))
-  @clock = again.seconds_to(from) else again.end_of_race()
-  @playback = Playback { run: again, number, is_replay: true }
-}
-
-pub fn skip_to_finish() {
-  if @phase == :racing { @clock = @run.end_of_race() }
-}
-
-pub fn return_to_start() {
-  @playback = none
-  @clock = 0.0
+  playback.play(Playback { venue: @venue, number, run: again, is_replay: true }, from: from)
 }

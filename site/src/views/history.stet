@@ -6,6 +6,7 @@ import ../game
 import ../rules/entry { Entry }
 import ../rules/medals { medal_for }
 import ../rules/timing { Seconds }
+import ../state/plans
 import ../words
 import ./medal { MedalBadge }
 import ./play_button { PlayButton, show_picture }
@@ -141,7 +142,7 @@ view Actions(entry: Entry) {
       class="ghost small"
       aria-label="Use the plan of run {entry.number}"
       on.click={
-        game.adopt(entry.plan)
+        plans.adopt(game.planned_track, entry.plan)
         show_picture()
       }
     >

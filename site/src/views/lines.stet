@@ -3,6 +3,7 @@ import browser
 import ../game
 import ../paint/chart { Lines, paint_chart }
 import ../rules/run { Run }
+import ../state/playback
 import ./play_button { PlayButton }
 
 const earlier_lines = 5
@@ -12,9 +13,9 @@ pub view LineChart() {
 
   // In the Cup, the two bold lines are always from the same heat.
   live last = game.entries.last_where(entry => not game.is_in_cup or entry.number == game.heat)
-  live number = game.run_number else @last?.number
+  live number = playback.number else @last?.number
   live can_replay = game.entries.any(entry => entry.number == @number)
-  live newest: Run? = if game.phase != :planning {
+  live newest: Run? = if playback.phase != :planning {
     game.run
   } else {
     @last.map(entry => entry.run_on(game.course))
@@ -29,15 +30,15 @@ pub view LineChart() {
   task paint {
     restart on game.venue,
       game.heat,
-      game.phase,
-      game.clock,
+      playback.phase,
+      playback.clock,
       game.rival?.name,
       @number,
       @others,
       @resizes
 
     await next_draw()
-    seconds = if game.phase == :planning { F64.infinity() } else { game.clock }
+    seconds = if playback.phase == :planning { F64.infinity() } else { playback.clock }
     lines = Lines { earlier: @earlier, rival: game.rival?.run, newest: @newest, seconds }
     paint_chart(document.element("canvas#lines"), game.course, lines)
   }

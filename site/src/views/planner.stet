@@ -5,6 +5,7 @@ import ../rules/athletes { Athlete }
 import ../rules/campaign { easy_mark, points_for }
 import ../rules/crew { planned_balance }
 import ../rules/plan { Seat, earliest_mark, latest_mark, widest_angle }
+import ../state/plans
 import ../words
 import ./slider { Slider }
 
@@ -35,7 +36,7 @@ pub view Planner() {
         name={athlete => athlete.label}
         label="Boarding order"
         by_handle_only={true}
-        on.move={game.reseat(value.from.index, value.to.index)}
+        on.move={plans.reseat(game.planned_track, value.from.index, value.to.index)}
       >
         view row(athlete) { <Pusher athlete={athlete}/> }
       </Sortable>
@@ -68,7 +69,7 @@ view Aim() {
       low={-widest_angle}
       high={widest_angle}
       setting={game.plan.angle}
-      on.set={game.aim(value)}
+      on.set={plans.aim(game.planned_track, value)}
     />
   </section>
 }
@@ -90,7 +91,7 @@ view Pusher(athlete: Athlete) {
       low={earliest_mark}
       high={latest_mark}
       setting={@mark}
-      on.set={game.set_mark(@seat, value)}
+      on.set={plans.set_mark(game.planned_track, @seat, value)}
     />
     <Limits athlete={athlete}/>
   </div>

@@ -5,6 +5,7 @@ import ../rules/campaign { heat_count }
 import ../rules/medals { Medal, medal_for, next_medal }
 import ../rules/standings { field_of, medal_at, standings_of }
 import ../rules/timing { Seconds, Section }
+import ../state/playback
 import ../words
 import ./medal { MedalBadge }
 
@@ -56,7 +57,7 @@ pub view Result() {
 }
 
 view RunTime(time: Seconds) {
-  live is_best = game.best?.number == game.run_number
+  live is_best = game.best?.number == playback.number
 
   <h2>
     if medal_for(game.track, time) is some(medal) { <MedalBadge medal={medal}/> }
@@ -70,7 +71,7 @@ view RunTime(time: Seconds) {
       "That's gold. Who needs a driver?"
     }
   </p>
-  if game.run_number is some(number) { <HeldRecords sections={game.records_held_by(number)}/> }
+  if playback.number is some(number) { <HeldRecords sections={game.records_held_by(number)}/> }
 }
 
 view HeldRecords(sections: [Section]) {

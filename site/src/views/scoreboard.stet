@@ -4,14 +4,15 @@ import ../rules/plan { Seat }
 import ../rules/pushing { gun_speed }
 import ../rules/run { Run }
 import ../rules/timing { Seconds, Section }
+import ../state/playback
 import ../words
 
 pub view Scoreboard() {
-  live shown: Seconds = game.run.clock_at_time(game.clock)
-  live is_void = game.phase == :over and game.run.time() is none
+  live shown: Seconds = game.run.clock_at_time(playback.clock)
+  live is_void = playback.phase == :over and game.run.time() is none
 
   <div class="scoreboard glass">
-    <small>"{if game.is_in_cup { "Heat" } else { "Run" }} {game.run_number else 0}"</small>
+    <small>"{if game.is_in_cup { "Heat" } else { "Run" }} {playback.number else 0}"</small>
     <p class="clock" class.void={@is_void} role="timer">"{@shown}"</p>
     <ol aria-label="Splits">
       for gate, section in Section.all key section {
@@ -43,10 +44,10 @@ view Split(gate: Size) {
 }
 
 pub view Speedometer() {
-  live is_over = game.phase == :over
+  live is_over = playback.phase == :over
   live top_speed = game.run.frames.map(frame => frame.sled.speed).max() else 0.0
   live speed =
-    gun_speed(if @is_over { @top_speed } else { game.run.frame_at(game.clock).sled.speed })
+    gun_speed(if @is_over { @top_speed } else { game.run.frame_at(playback.clock).sled.speed })
 
   <div class="speedometer glass">
     <small>
@@ -55,7 +56,7 @@ pub view Speedometer() {
     <p><span class="clock" id="speed">{words.speed(@speed)}</span> <small>" km/h"</small></p>
     <ul aria-label="The crew">
       for seat, athlete in game.run.plan.order key athlete {
-        state = state_of(game.run, seat, game.clock)
+        state = state_of(game.run, seat, playback.clock)
         <li class="suit-{athlete.name} {state.name}" aria-label="{athlete.label}: {state.name}">
           {athlete.label[..1]}
         </li>

@@ -3,6 +3,7 @@ import browser
 import icons { Icon }
 import ../cues { Cue, cues_between }
 import ../game
+import ../state/playback
 
 data Speakers { context: AudioContext, rumble: GainNode, tone: BiquadFilterNode }
 
@@ -17,20 +18,20 @@ pub view SoundButton() {
   }
 
   task follow_run {
-    run while @is_on and game.is_moving
+    run while @is_on and playback.is_moving
 
     output = @speakers else return
-    var heard_until = game.clock
+    var heard_until = playback.clock
     loop {
       _ = await Window.next_frame()
-      output.rumble_at(game.run.frame_at(game.clock).sled.speed)
+      output.rumble_at(game.run.frame_at(playback.clock).sled.speed)
 
       // A skip would otherwise sound everything that it passed, all at once.
-      for cue in cues_between(game.run, max(heard_until, game.clock - 0.3), game.clock) {
+      for cue in cues_between(game.run, max(heard_until, playback.clock - 0.3), playback.clock) {
         output.sound(cue)
       }
 
-      heard_until = game.clock
+      heard_until = playback.clock
     }
   }
 

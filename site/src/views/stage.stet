@@ -5,6 +5,7 @@ import ../coach
 import ../game
 import ../paint/scene { Scene }
 import ../paint/scenery { props_of }
+import ../state/playback
 import ./play_button { PlayButton }
 import ./podium { Podium }
 import ./result { Briefing, HeatBriefing, Result }
@@ -14,15 +15,15 @@ pub view Stage() {
   <section class="stage" aria-label="The track">
     <div class="picture">
       <Picture/>
-      if game.is_in_cup and game.cup.is_over() and game.phase == :planning { <Podium/> }
+      if game.is_in_cup and game.cup.is_over() and playback.phase == :planning { <Podium/> }
     </div>
-    if game.phase != :planning {
+    if playback.phase != :planning {
       <Scoreboard/>
       <Speedometer/>
     }
     <footer>
       <div role="status">
-        match game.phase {
+        match playback.phase {
           :planning if game.is_in_cup => if not game.cup.is_over() { <HeatBriefing/> }
           :planning => <Briefing/>
           :racing => <Commentary/>
@@ -39,7 +40,12 @@ view Picture() {
   live props = props_of(game.course)
 
   task paint {
-    restart on game.run.track, game.heat, game.run.plan, game.rival?.run.plan, game.clock, @resizes
+    restart on game.run.track,
+      game.heat,
+      game.run.plan,
+      game.rival?.run.plan,
+      playback.clock,
+      @resizes
 
     await next_draw()
     scene = Scene {
@@ -47,7 +53,7 @@ view Picture() {
       props: @props,
       run: game.run,
       rival: game.rival?.run,
-      seconds: game.clock,
+      seconds: playback.clock,
     }
 
     scene.paint(document.element("canvas#scene"))
@@ -62,7 +68,9 @@ view Picture() {
 }
 
 view Commentary() {
-  if coach.commentary(game.run, game.clock) is some(call) { <p class="call" key={call}>{call}</p> }
+  if coach.commentary(game.run, playback.clock) is some(call) {
+    <p class="call" key={call}>{call}</p>
+  }
 }
 
 type Command = push_off | skip | move_on | new_cup
@@ -70,7 +78,7 @@ type Command = push_off | skip | move_on | new_cup
 // One button both starts and skips a run, so that it keeps the keyboard's focus. A heat can't be
 // taken back, so the player sees its start before they can push off.
 view Buttons() {
-  live command: Command = match game.phase {
+  live command: Command = match playback.phase {
     :racing => :skip
     :over if game.is_in_cup => :move_on
     :planning if game.is_in_cup and game.cup.is_over() => :new_cup
@@ -80,8 +88,8 @@ view Buttons() {
   fn press() {
     match @command {
       :push_off => game.push_off()
-      :skip => game.skip_to_finish()
-      :move_on => game.return_to_start()
+      :skip => playback.skip_to_finish()
+      :move_on => playback.return_to_start()
       :new_cup => game.offer_new_cup()
     }
   }
@@ -92,8 +100,8 @@ view Buttons() {
   }
 
   <div class="buttons">
-    if game.phase == :over and not game.is_in_cup {
-      <button class="glass" on.click={game.return_to_start()}>"Back to the start"</button>
+    if playback.phase == :over and not game.is_in_cup {
+      <button class="glass" on.click={playback.return_to_start()}>"Back to the start"</button>
     }
     <PlayButton
       class={if @command == :skip { "glass" } else { "primary go" }}
