@@ -23,7 +23,7 @@ import ./state/playback { Playback }
 import ./state/venue { Venue }
 
 // The run that the one on show is compared with. Another team's has no number.
-pub data Rival { name: Text, number: Int?, run: Run }
+pub data Ghost { name: Text, number: Int?, run: Run }
 
 live books = storage.slot("logbooks", Map<Track, Logbook>())
 live saved_cup = storage.slot("cup", Cup(), on.outside_change: drop_lost_heat())
@@ -102,19 +102,19 @@ pub fn best_time_on(ice: Track) -> Seconds? { best_of(entries_on(ice))?.time() }
 // Those of the entries that were run on the track that's on show.
 pub live entries_here = @entries.filter(entry => not @is_in_cup or track_of(entry.number) == @track)
 
-pub live rival_teams = Team.all.map(entrant_of)
-pub live standings = standings_of(field_of(@cup.ours, @rival_teams))
+pub live rivals = Team.all.map(entrant_of)
+pub live standings = standings_of(field_of(@cup.ours, @rivals))
 
 pub live best_cup_medal: Medal? = if @cup.best() is some(total) {
-  cup_medal(total, @rival_teams)
+  cup_medal(total, @rivals)
 } else {
   none
 }
 
-// In the Cup, the rival is Alpine Express in the same heat.
-fn pacesetter(number: Heat) -> Rival {
-  alpine = @rival_teams[Int(Team.alpine_express)]
-  Rival {
+// In the Cup, the ghost is Alpine Express in the same heat.
+fn pacesetter(number: Heat) -> Ghost {
+  alpine = @rivals[Int(Team.alpine_express)]
+  Ghost {
     name: alpine.name(),
     number: none,
     run: alpine.campaign.heats[number - 1].run_on(@course),
@@ -126,21 +126,21 @@ fn pacesetter(number: Heat) -> Rival {
 live others = @entries.filter(entry => entry.number != playback.number)
 live pinned_entry = @others.first_where(entry => entry.number == @pinned)
 
-pub live friend: Rival? = if @challenge is some(challenge)
+pub live friend: Ghost? = if @challenge is some(challenge)
     and @venue == :practice(challenge.track) {
-  Rival { name: "your friend", number: none, run: Run(@course, challenge.plan) }
+  Ghost { name: "your friend", number: none, run: Run(@course, challenge.plan) }
 } else {
   none
 }
 
-pub live rival: Rival? = if @heat is some(number) {
+pub live ghost: Ghost? = if @heat is some(number) {
   pacesetter(number)
 } else {
-  @pinned_entry.map(as_rival) else @friend else (best_of(@others) else @others.last()).map(as_rival)
+  @pinned_entry.map(as_ghost) else @friend else (best_of(@others) else @others.last()).map(as_ghost)
 }
 
-fn as_rival(entry: Entry) -> Rival {
-  Rival { name: "run {entry.number}", number: entry.number, run: entry.run_on(@course) }
+fn as_ghost(entry: Entry) -> Ghost {
+  Ghost { name: "run {entry.number}", number: entry.number, run: entry.run_on(@course) }
 }
 
 task warn_of_damaged_link {

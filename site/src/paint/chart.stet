@@ -16,7 +16,7 @@ const margin = 18.0
 const label_color = hex(0xa3b1d1)
 
 // `newest` is drawn as far as `seconds`.
-pub data Lines { earlier: [Run], rival: read Run?, newest: read Run?, seconds: F64 }
+pub data Lines { earlier: [Run], ghost: read Run?, newest: read Run?, seconds: F64 }
 
 data Chart { pen: CanvasRenderingContext2D, length: F64, width: F64, height: F64 }
 
@@ -37,7 +37,7 @@ pub fn paint_chart(canvas: HTMLCanvasElement, course: Course, lines: Lines) {
   chart.paint_ice(course)
   chart.paint_labels(course)
   for run in lines.earlier { chart.paint_line(run, run.duration(), 1.2, hex(0x7f9bd1)) }
-  if lines.rival is some(run) { chart.paint_line(run, run.duration(), 2.5, gold) }
+  if lines.ghost is some(run) { chart.paint_line(run, run.duration(), 2.5, gold) }
   if lines.newest is some(run) {
     chart.paint_line(run, lines.seconds, 3.0, white)
     chart.paint_incidents(run, lines.seconds)

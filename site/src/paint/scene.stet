@@ -21,8 +21,8 @@ const team_color = hex(0xe5383b)
 
 type Piece = slice(from: Int, to: Int) | prop(index: Size)
 
-// `rival` is shown as a line on the ice, and as a ghost sled that set off at the same moment.
-pub data Scene { course: read Course, props: [Prop], run: read Run, rival: read Run?, seconds: F64 }
+// `ghost` is shown as a line on the ice, and as a faint sled that set off at the same moment.
+pub data Scene { course: read Course, props: [Prop], run: read Run, ghost: read Run?, seconds: F64 }
 
 pub fn Scene.paint(self, canvas: HTMLCanvasElement) {
   pen = fitted_pen(canvas) else return
@@ -43,7 +43,7 @@ pub fn Scene.paint(self, canvas: HTMLCanvasElement) {
     }
   }
 
-  if @rival is some(ghost) { @paint_ghost(brush, ghost) }
+  if @ghost is some(ghost) { @paint_ghost(brush, ghost) }
   pen.global_alpha = 1.0
   @paint_team(brush)
 }
@@ -59,7 +59,7 @@ fn Scene.paint_slice(self, brush: Brush, from: Int, to: Int) {
     facets,
   )
   markings.paint_gate_lines(brush, @course, stretch)
-  if @rival is some(ghost) { markings.paint_line(brush, @course, stretch, ghost) }
+  if @ghost is some(ghost) { markings.paint_line(brush, @course, stretch, ghost) }
   markings.paint_plan(brush, @course, stretch, @run.plan)
 }
 

@@ -8,5 +8,5 @@ button:disabled { opacity: 1; cursor: default }
 ul { display: flex; gap: 14px; margin: 0 0 0 auto; padding: 0; font-size: 0.78rem; list-style: none }
 li { display: flex; gap: 5px; align-items: center; margin: 0 }
 li::before { content: ""; width: 18px; border-top: 3px solid white }
-.rival::before { border-color: var(--amber) }
+.ghost-line::before { border-color: var(--amber) }
 .earlier::before { border-top: 1px solid #7f9bd1 }

@@ -22,7 +22,7 @@ pub view LineChart() {
   }
 
   live others = game.entries_here.filter(
-    entry => entry.number != @number and entry.number != game.rival?.number
+    entry => entry.number != @number and entry.number != game.ghost?.number
   )
   live earlier =
     @others[max(0, @others.size - earlier_lines)..].map(entry => entry.run_on(game.course))
@@ -32,14 +32,14 @@ pub view LineChart() {
       game.heat,
       playback.phase,
       playback.clock,
-      game.rival?.name,
+      game.ghost?.name,
       @number,
       @others,
       @resizes
 
     await next_draw()
     seconds = if playback.phase == :planning { F64.infinity() } else { playback.clock }
-    lines = Lines { earlier: @earlier, rival: game.rival?.run, newest: @newest, seconds }
+    lines = Lines { earlier: @earlier, ghost: game.ghost?.run, newest: @newest, seconds }
     paint_chart(document.element("canvas#lines"), game.course, lines)
   }
 
@@ -61,8 +61,8 @@ pub view LineChart() {
       </small>
       <ul aria-label="Key">
         if @number is some(shown) { <li class="newest">"{game.noun} {shown}"</li> }
-        if game.rival is some(rival) and (@number is none or rival.number != @number) {
-          <li class="rival">{rival.name}</li>
+        if game.ghost is some(ghost) and (@number is none or ghost.number != @number) {
+          <li class="ghost-line">{ghost.name}</li>
         }
         if not @earlier.is_empty() { <li class="earlier">"others"</li> }
       </ul>

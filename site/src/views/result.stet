@@ -85,7 +85,7 @@ view HeldRecords(sections: [Section]) {
 
 // A heat that's watched again gives the place that we had after it.
 view HeatTime(heat: Int, time: Seconds) {
-  live lines = standings_of(field_of(game.cup.ours.up_to(heat), game.rival_teams))
+  live lines = standings_of(field_of(game.cup.ours.up_to(heat), game.rivals))
   own = @lines.first_where(line => line.entrant.team is none)?.placing else return
 
   <h2>
@@ -99,8 +99,8 @@ view HeatTime(heat: Int, time: Seconds) {
 }
 
 view Margin(time: Seconds) {
-  if game.rival is some(rival) and rival.run.time() is some(theirs) {
-    "{comparison(time, theirs)} {rival.name}. "
+  if game.ghost is some(ghost) and ghost.run.time() is some(theirs) {
+    "{comparison(time, theirs)} {ghost.name}. "
   }
 }
 

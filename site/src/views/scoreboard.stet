@@ -23,10 +23,10 @@ pub view Scoreboard() {
         </li>
       }
     </ol>
-    if game.rival is some(rival) {
+    if game.ghost is some(ghost) {
       <small class="against">
-        "against {rival.name}"
-        if rival.run.time() is none { ", which had no time" }
+        "against {ghost.name}"
+        if ghost.run.time() is none { ", which had no time" }
       </small>
     }
   </div>
@@ -36,7 +36,7 @@ view Split(gate: Size) {
   split = game.run.sheet.splits.get(gate) else return
 
   <span class="split">"{split}"</span>
-  if game.rival is some(rival) and rival.run.sheet.splits.get(gate) is some(theirs) {
+  if game.ghost is some(ghost) and ghost.run.sheet.splits.get(gate) is some(theirs) {
     <span class="margin" class.ahead={split < theirs} class.behind={split > theirs}>
       {words.margin(split - theirs)}
     </span>

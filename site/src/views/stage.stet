@@ -43,7 +43,7 @@ view Picture() {
     restart on game.run.track,
       game.heat,
       game.run.plan,
-      game.rival?.run.plan,
+      game.ghost?.run.plan,
       playback.clock,
       @resizes
 
@@ -52,7 +52,7 @@ view Picture() {
       course: game.course,
       props: @props,
       run: game.run,
-      rival: game.rival?.run,
+      ghost: game.ghost?.run,
       seconds: playback.clock,
     }
 
