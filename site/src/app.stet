@@ -1,7 +1,9 @@
 import widgets/dialog
 import widgets/tabs
 import widgets/toasts
+import ./cup/heats
 import ./game
+import ./practice/practice
 import ./rules/cup { Cup }
 import ./rules/logbook { Logbook }
 import ./rules/medals { medal_for }
@@ -16,10 +18,11 @@ import ./views/records { SectionRecords }
 import ./views/sound { SoundButton }
 import ./views/stage { Stage }
 import ./views/standings { Standings }
+import ./warnings { Warnings }
 
 // Only a practice run goes into a logbook, and only asking for a new Cup clears its heats.
-claim never uses Logbook.record except [game.start_practice]
-claim never uses Cup.start_again except [game.offer_new_cup]
+claim never uses Logbook.record except [practice.push_off]
+claim never uses Cup.start_again except [heats.offer_new_cup]
 
 const venues: List<Venue> = Track.all.map(track => Venue.practice(track)) + [Venue.cup]
 
@@ -42,12 +45,12 @@ view Page() {
         view label(venue) {
           if venue is :practice(track) {
             {track.label}
-            if medal_for(track, game.best_time_on(track)) is some(medal) {
+            if practice.medal_on(track) is some(medal) {
               <MedalBadge medal={medal}/>
             }
           } else {
             "The Cup"
-            if game.best_cup_medal is some(medal) { <MedalBadge medal={medal}/> }
+            if heats.best_medal is some(medal) { <MedalBadge medal={medal}/> }
           }
         }
       </tabs.Tabs>
@@ -58,12 +61,13 @@ view Page() {
         <Stage/>
         // Each track gets new controls, which ends any drag of the last one's.
         <Planner key={game.planned_track}/>
-        if game.is_in_cup { <Standings/> }
+        if game.venue == :cup { <Standings/> }
         <LineChart/>
-        if not game.is_in_cup { <SectionRecords/> }
+        if game.venue != :cup { <SectionRecords/> }
         <History/>
       </tabs.Panel>
     </main>
+    <Warnings/>
     <toasts.ToastList/>
     <dialog.ConfirmDialog/>
   </div>

@@ -20,6 +20,8 @@ pub fn total(time: Seconds) -> Text {
   "{time.units / 6000}:{(time.units / 100 % 60).zero_pad(2)}.{(time.units % 100).zero_pad(2)}"
 }
 
+pub fn capitalized(word: Str) -> Text { "{word[..1].upper_ascii()}{word[1..]}" }
+
 pub fn place(rank: Int) -> Str {
   ["first", "second", "third", "fourth", "fifth", "sixth"][rank - 1]
 }
@@ -44,4 +46,5 @@ pub fn handling(center: Balance) -> Str {
 expect speed(405) == "40.5" and meters(7) == "0.07" and meters(130) == "1.30"
 expect margin(-0.05) == "−0.05" and margin(1.20) == "+1.20"
 expect total(59.99) == "59.99" and total(60.00) == "1:00.00" and total(160.08) == "2:40.08"
+expect capitalized("heat") == "Heat"
 expect angle(-5) == "0.5° left" and angle(50) == "5.0° right"

@@ -157,8 +157,8 @@ test "a saved book isn't read if someone sits in a seat that the plan gave to an
 
 // The first version of the page saved these, with a gold run for each track, misses, a scrape and a
 // crash. If the physics or a track has changed on purpose, give the logbooks a new storage key in
-// game.stet before you make this file again. Otherwise a player's old times won't match their
-// ghosts.
+// practice/logbooks.stet before you make this file again. Otherwise a player's old times won't
+// match their ghosts.
 const first_books: [u8] = embed "golden/logbooks.json"
 
 test "books that players have saved are still read, and each run in them goes as it did" {

@@ -75,6 +75,9 @@ pub fn Run.time(self) -> Seconds? {
   timing.official_time(@sheet, @crew)
 }
 
+// All that a run is worked out from, so two that have the same setup are the same run.
+pub fn Run.setup(self) -> (Track, Plan, Tiredness) { (@track, @plan, @crew.tiredness) }
+
 // How many seconds the recording lasts.
 pub fn Run.duration(self) -> F64 { F64(@frames.size - 1) * tick }
 

@@ -3,10 +3,12 @@ import fields
 import icons { Icon }
 import extra/data_table
 import ../game
+import ../practice/practice
 import ../rules/entry { Entry }
 import ../rules/medals { medal_for }
 import ../rules/timing { Seconds }
 import ../state/plans
+import ../state/setting { PastRun }
 import ../words
 import ./medal { MedalBadge }
 import ./play_button { PlayButton, show_picture }
@@ -38,7 +40,7 @@ fn row_of(entry: Entry) -> Row {
 
 pub view History() {
   live columns = [
-    data_table.column("number", if game.is_in_cup { "Heat" } else { "Run" }),
+    data_table.column("number", words.capitalized(game.noun)),
     data_table.column("time", "Time"),
     data_table.column("start", "Start"),
     data_table.column("upper", "Upper"),
@@ -48,30 +50,30 @@ pub view History() {
     data_table.column("actions", "Actions", has_data: false),
   ]
 
-  live rows = game.entries.map(row_of)
+  live rows = game.past_runs.map(past => row_of(past.entry))
   live table = data_table.table(@rows, row => "{row.number}", @columns, default_sort: "-number")
 
   <section class="history panel">
     <header>
       <h2>
-        if game.is_in_cup { "Our heats" } else { "Runs on {game.track.label}" }
+        if game.venue == :cup { "Our heats" } else { "Runs on {game.track.label}" }
       </h2>
-      <ChallengeButton/>
+      if game.venue != :cup { <ChallengeButton/> }
     </header>
     <data_table.Table
       table={@table}
-      label={if game.is_in_cup { "Heats" } else { "Runs" }}
+      label="{words.capitalized(game.noun)}s"
       empty="No {game.noun}s here yet."
     >
       view cell(row, field) {
-        entry = game.entries.first_where(other => other.number == row.number) else return
+        past = game.past_runs.first_where(other => other.entry.number == row.number) else return
         match field {
-          "time" => <Time entry={entry}/>
-          "plan" => <PlanSummary entry={entry}/>
-          "actions" => <Actions entry={entry}/>
+          "time" => <Time past={past}/>
+          "plan" => <PlanSummary entry={past.entry}/>
+          "actions" => <Actions entry={past.entry}/>
           else => <Reading
             text={@table.cell_text(row, field)}
-            is_record={game.records_held_by(entry.number).any(section => section.name == field)}
+            is_record={past.records.any(section => section.name == field)}
           />
         }
       }
@@ -91,10 +93,12 @@ view Reading(text: Str, is_record: Bool) {
   </span>
 }
 
-view Time(entry: Entry) {
-  <span class="time" class.ahead={entry.number == game.best?.number}>
+view Time(past: PastRun) {
+  entry = past.entry
+
+  <span class="time" class.ahead={past.is_best}>
     if entry.time() is some(time) {
-      if not game.is_in_cup and medal_for(game.track, time) is some(medal) {
+      if past.medal is some(medal) {
         <MedalBadge medal={medal}/>
       }
       "{time}"
@@ -128,12 +132,12 @@ view Actions(entry: Entry) {
     >
       <Icon name={icons.play}/>"Watch"
     </PlayButton>
-    if game.is_in_cup { return }
+    if game.venue == :cup { return }
     <button
       class="ghost small"
       aria-label="Compare with run {entry.number}"
-      aria-pressed={game.pinned == entry.number}
-      on.click={game.toggle_pin(entry.number)}
+      aria-pressed={practice.pinned == entry.number}
+      on.click={practice.toggle_pin(entry.number)}
     >
       <Icon name={icons.ghost}/>"Compare"
     </button>

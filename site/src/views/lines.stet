@@ -11,28 +11,25 @@ const earlier_lines = 5
 pub view LineChart() {
   var resizes = 0
 
-  // In the Cup, the two bold lines are always from the same heat.
-  live last = game.entries.last_where(entry => not game.is_in_cup or entry.number == game.heat)
-  live number = playback.number else @last?.number
-  live can_replay = game.entries.any(entry => entry.number == @number)
+  live entries = game.past_runs.filter(past => past.track == game.track).map(past => past.entry)
+  live number = playback.number else game.charted?.number
+  live can_replay = @entries.any(entry => entry.number == @number)
   live newest: Run? = if playback.phase != :planning {
     game.run
   } else {
-    @last.map(entry => entry.run_on(game.course))
+    game.charted.map(entry => entry.run_on(game.course))
   }
 
-  live others = game.entries_here.filter(
-    entry => entry.number != @number and entry.number != game.ghost?.number
-  )
+  live others =
+    @entries.filter(entry => entry.number != @number and entry.number != game.ghost?.number)
   live earlier =
     @others[max(0, @others.size - earlier_lines)..].map(entry => entry.run_on(game.course))
 
   task paint {
     restart on game.venue,
-      game.heat,
+      game.ghost?.run.setup(),
       playback.phase,
       playback.clock,
-      game.ghost?.name,
       @number,
       @others,
       @resizes

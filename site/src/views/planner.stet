@@ -1,5 +1,6 @@
 // The controls for the plan: the opening angle, the boarding order and the marks.
 import extra/sortable { Sortable }
+import ../cup/heats
 import ../game
 import ../rules/athletes { Athlete }
 import ../rules/campaign { easy_mark, points_for }
@@ -14,11 +15,11 @@ const gauge_floor = 250
 
 pub view Planner() {
   <aside class="planner panel" aria-label="Your plan">
-    if game.is_in_cup {
+    if game.venue == :cup {
       <header class="heat">
         <h2>
           "Plan for "
-          if not game.cup.is_over() { "heat {game.planned_heat}, " }
+          if not heats.cup.is_over() { "heat {heats.planned_heat}, " }
           {game.planned_track.label}
         </h2>
       </header>
@@ -42,11 +43,11 @@ pub view Planner() {
       </Sortable>
       <small>
         "Each slider is how far that athlete runs before jumping in."
-        if game.entries.last() is some(last) {
+        if game.past_runs.last()?.entry is some(last) {
           " The bars show the jumps in {game.noun} {last.number}."
         }
       </small>
-      if game.is_in_cup {
+      if game.venue == :cup {
         <small>
           "Each meter beyond {easy_mark} adds a point, and each point takes 0.1 km/h off both speeds. "
           "Points are halved after heats 2 and 4."
@@ -84,7 +85,7 @@ view Pusher(athlete: Athlete) {
       <small>"{athlete.kilograms} kg, runs {words.speed(game.tiredness.pace(athlete))} km/h"</small>
       <span class="figure">"{@mark} m"</span>
     </header>
-    if game.is_in_cup { <Legs athlete={athlete}/> }
+    if game.venue == :cup { <Legs athlete={athlete}/> }
     <Slider
       label="How far {athlete.label} runs"
       reading="{@mark} meters"
@@ -105,7 +106,7 @@ view Legs(athlete: Athlete) {
       <strong>{@points.with_noun("point", "points")}</strong>
       ", catches {words.speed(game.tiredness.catch_speed(athlete))} km/h"
     </small>
-    if not game.cup.is_over() {
+    if not heats.cup.is_over() {
       <small>"Mark adds {points_for(game.plan.mark_of(athlete))}"</small>
     }
   </p>
@@ -113,7 +114,7 @@ view Legs(athlete: Athlete) {
 
 // An athlete's two limits as they were for the last jump, and how near them it was.
 view Limits(athlete: Athlete) {
-  live last = game.entries.last()?.crew
+  live last = game.past_runs.last()?.entry.crew
   live jumps = @last?.places.filter_map(place => place.jump()) else []
   limit = (@last?.tiredness else game.tiredness).catch_speed(athlete)
   (reach, catch_speed) = (words.meters(athlete.reach), words.speed(limit))

@@ -1,5 +1,6 @@
 // The ceremony that ends a Cup. Teams that share a place each get a step of that height.
 import icons { Icon }
+import ../cup/heats
 import ../game
 import ../paint/brush { scatter }
 import ../rules/athletes { Athlete }
@@ -11,7 +12,7 @@ import ../words
 const confetti_count = 70
 
 pub view Podium() {
-  live ours = game.standings.first_where(line => line.entrant.team is none)?.placing
+  live ours = heats.standings.first_where(line => line.entrant.team is none)?.placing
   live medal: Medal? = if @ours is some(own) { medal_at(own.place) } else { none }
 
   <div class="podium {@medal?.name else "unplaced"}">
@@ -23,15 +24,15 @@ pub view Podium() {
         </h2>
         <p>
           "We finish {words.place(own.place)}, with {words.total(own.total)}."
-          if own.total == game.cup.best() { " That's our best total." }
+          if own.total == heats.cup.best() { " That's our best total." }
         </p>
       } else {
-        <h2>"Out in heat {game.planned_heat}"</h2>
+        <h2>"Out in heat {heats.planned_heat}"</h2>
         <p>"The rivals finished without us."</p>
       }
     </hgroup>
     <ol aria-label="The podium">
-      for line in game.standings key line.entrant.name() {
+      for line in heats.standings key line.entrant.name() {
         if line.placing is some(placing) and medal_at(placing.place) is some(won) {
           <Step entrant={line.entrant} placing={placing} medal={won}/>
         }

@@ -1,11 +1,12 @@
 // The chosen track's section records, and its dream time.
 import ../game
+import ../practice/practice
 import ../rules/timing { Seconds, Section }
 
 pub view SectionRecords() {
   <section class="records panel">
     <h2>"Section records"</h2>
-    if game.records is some(records) {
+    if practice.records is some(records) {
       <dl>
         for section in Section.all {
           record = records.at(section)
@@ -27,7 +28,7 @@ view DreamTime(time: Seconds) {
   <div class="dream">
     <dt>"Dream time"</dt>
     <dd class="figure">"{time}"</dd>
-    if game.best?.time() is some(best) {
+    if practice.best?.time() is some(best) {
       <dd>
         <small>
           if time == best { "level with the best" } else { "{best - time} under the best" }

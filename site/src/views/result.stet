@@ -1,6 +1,8 @@
 // The cards at the foot of the picture: what to aim for before a run, and how it went afterward.
 import ../coach
+import ../cup/heats
 import ../game
+import ../practice/practice
 import ../rules/campaign { heat_count }
 import ../rules/medals { Medal, medal_for, next_medal }
 import ../rules/standings { field_of, medal_at, standings_of }
@@ -11,12 +13,12 @@ import ./medal { MedalBadge }
 
 pub view Briefing() {
   <div class="briefing glass">
-    if game.friend?.run.time() is some(time) {
+    if practice.friends_ghost?.run.time() is some(time) {
       <p>"Your friend's time to beat is " <strong>"{time}"</strong></p>
-      <button class="link" on.click={game.drop_challenge()}>"Put the challenge aside"</button>
-    } else if game.entries.is_empty() {
+      <button class="link" on.click={practice.drop_challenge()}>"Put the challenge aside"</button>
+    } else if practice.entries.is_empty() {
       <p>"Late jumps add speed, but a time only stands with all four aboard."</p>
-    } else if game.best?.time() is some(time) {
+    } else if practice.best?.time() is some(time) {
       <p>"Your best here is " <strong>"{time}"</strong></p>
     } else {
       <p>"No time stands here yet."</p>
@@ -31,7 +33,7 @@ pub view Briefing() {
 
 pub view HeatBriefing() {
   <div class="briefing glass">
-    <h2>"Heat {game.planned_heat} of {heat_count}"</h2>
+    <h2>"Heat {heats.planned_heat} of {heat_count}"</h2>
     <p class="summary">{game.track.label}</p>
     <p class="advice">"It counts once you push off, and no time puts us out."</p>
   </div>
@@ -40,8 +42,8 @@ pub view HeatBriefing() {
 pub view Result() {
   <div class="result glass">
     if game.run.time() is some(time) {
-      if game.heat is some(heat) {
-        <HeatTime heat={heat} time={time}/>
+      if game.venue == :cup {
+        <HeatTime heat={heats.shown_heat} time={time}/>
       } else {
         <RunTime time={time}/>
       }
@@ -49,15 +51,17 @@ pub view Result() {
       <h2 class="behind">"No time"</h2>
       <p class="summary">
         "{coach.mishap(game.run) else "The sled didn't finish"}."
-        if game.is_in_cup { " We're out of the Cup." }
+        if game.venue == :cup { " We're out of the Cup." }
       </p>
     }
-    <p class="advice">{coach.advice(game.run, heat: game.heat)}</p>
+    <p class="advice">
+      {coach.advice(game.run, heat: if game.venue == :cup { heats.shown_heat } else { none })}
+    </p>
   </div>
 }
 
 view RunTime(time: Seconds) {
-  live is_best = game.best?.number == playback.number
+  live is_best = practice.best?.number == playback.number
 
   <h2>
     if medal_for(game.track, time) is some(medal) { <MedalBadge medal={medal}/> }
@@ -71,7 +75,9 @@ view RunTime(time: Seconds) {
       "That's gold. Who needs a driver?"
     }
   </p>
-  if playback.number is some(number) { <HeldRecords sections={game.records_held_by(number)}/> }
+  if playback.number is some(number) {
+    <HeldRecords sections={practice.records?.held_by(number) else []}/>
+  }
 }
 
 view HeldRecords(sections: [Section]) {
@@ -85,7 +91,7 @@ view HeldRecords(sections: [Section]) {
 
 // A heat that's watched again gives the place that we had after it.
 view HeatTime(heat: Int, time: Seconds) {
-  live lines = standings_of(field_of(game.cup.ours.up_to(heat), game.rivals))
+  live lines = standings_of(field_of(heats.cup.ours.up_to(heat), heats.rivals))
   own = @lines.first_where(line => line.entrant.team is none)?.placing else return
 
   <h2>

@@ -12,7 +12,7 @@ pub view Scoreboard() {
   live is_void = playback.phase == :over and game.run.time() is none
 
   <div class="scoreboard glass">
-    <small>"{if game.is_in_cup { "Heat" } else { "Run" }} {playback.number else 0}"</small>
+    <small>"{words.capitalized(game.noun)} {playback.number else 0}"</small>
     <p class="clock" class.void={@is_void} role="timer">"{@shown}"</p>
     <ol aria-label="Splits">
       for gate, section in Section.all key section {

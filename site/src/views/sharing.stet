@@ -3,10 +3,11 @@ import browser
 import icons { Icon }
 import widgets/toasts
 import ../game
+import ../practice/practice
 import ../rules/challenge { Challenge }
 
 pub view ChallengeButton() {
-  best = game.best else return
+  best = practice.best else return
 
   <button class="small" on.click={copy_link(Challenge { track: game.track, plan: best.plan })}>
     <Icon name={icons.link}/>"Challenge a friend"

@@ -2,9 +2,11 @@
 import browser
 import icons { Icon }
 import ../coach
+import ../cup/heats
 import ../game
 import ../paint/scene { Scene }
 import ../paint/scenery { props_of }
+import ../practice/practice
 import ../state/playback
 import ./play_button { PlayButton }
 import ./podium { Podium }
@@ -15,7 +17,7 @@ pub view Stage() {
   <section class="stage" aria-label="The track">
     <div class="picture">
       <Picture/>
-      if game.is_in_cup and game.cup.is_over() and playback.phase == :planning { <Podium/> }
+      if game.venue == :cup and heats.cup.is_over() and playback.phase == :planning { <Podium/> }
     </div>
     if playback.phase != :planning {
       <Scoreboard/>
@@ -24,7 +26,7 @@ pub view Stage() {
     <footer>
       <div role="status">
         match playback.phase {
-          :planning if game.is_in_cup => if not game.cup.is_over() { <HeatBriefing/> }
+          :planning if game.venue == :cup => if not heats.cup.is_over() { <HeatBriefing/> }
           :planning => <Briefing/>
           :racing => <Commentary/>
           :over => <Result/>
@@ -40,12 +42,7 @@ view Picture() {
   live props = props_of(game.course)
 
   task paint {
-    restart on game.run.track,
-      game.heat,
-      game.run.plan,
-      game.ghost?.run.plan,
-      playback.clock,
-      @resizes
+    restart on game.run.setup(), game.ghost?.run.setup(), playback.clock, @resizes
 
     await next_draw()
     scene = Scene {
@@ -80,27 +77,27 @@ type Command = push_off | skip | move_on | new_cup
 view Buttons() {
   live command: Command = match playback.phase {
     :racing => :skip
-    :over if game.is_in_cup => :move_on
-    :planning if game.is_in_cup and game.cup.is_over() => :new_cup
+    :over if game.venue == :cup => :move_on
+    :planning if game.venue == :cup and heats.cup.is_over() => :new_cup
     else => :push_off
   }
 
   fn press() {
     match @command {
-      :push_off => game.push_off()
+      :push_off => if game.venue == :cup { heats.push_off() } else { practice.push_off() }
       :skip => playback.skip_to_finish()
       :move_on => playback.return_to_start()
-      :new_cup => game.offer_new_cup()
+      :new_cup => heats.offer_new_cup()
     }
   }
 
   // A held Enter would otherwise run through all six heats.
   fn ignore_if_held(event: KeyEvent) {
-    if event.repeat and game.is_in_cup { event.prevent_default() }
+    if event.repeat and game.venue == :cup { event.prevent_default() }
   }
 
   <div class="buttons">
-    if playback.phase == :over and not game.is_in_cup {
+    if playback.phase == :over and game.venue != :cup {
       <button class="glass" on.click={playback.return_to_start()}>"Back to the start"</button>
     }
     <PlayButton
@@ -112,8 +109,8 @@ view Buttons() {
       match @command {
         :push_off => "Push off"
         :skip => "Skip to the finish"
-        :move_on if game.cup.is_over() => "To the podium"
-        :move_on => "On to heat {game.planned_heat}"
+        :move_on if heats.cup.is_over() => "To the podium"
+        :move_on => "On to heat {heats.planned_heat}"
         :new_cup => "Start a new Cup"
       }
     </PlayButton>

@@ -2,6 +2,7 @@
 import fields
 import icons { Icon }
 import extra/data_table
+import ../cup/heats
 import ../game
 import ../rules/campaign { heat_count }
 import ../rules/standings { Standing }
@@ -21,29 +22,29 @@ pub view Standings() {
     + List.filled_by(heat_count, at => column_of("{at + 1}", "Heat {at + 1}"))
     + [column_of("total", "Total"), column_of("gap", "Gap")]
 
-  live rows = game.standings.map(line => Row { team: line.entrant.name() })
+  live rows = heats.standings.map(line => Row { team: line.entrant.name() })
   live table = data_table.table(@rows, row => row.team, @columns)
 
   <section class="standings panel">
     <header>
       <h2>
-        if game.cup.is_over() { "Final standings" } else { "Standings" }
+        if heats.cup.is_over() { "Final standings" } else { "Standings" }
       </h2>
       <small class="best">
-        if game.cup.best() is some(total) {
+        if heats.cup.best() is some(total) {
           "Best total: {words.total(total)}"
-          if game.best_cup_medal is some(medal) { <MedalBadge medal={medal}/> }
+          if heats.best_medal is some(medal) { <MedalBadge medal={medal}/> }
         } else {
           "No best total yet"
         }
       </small>
-      <button class="small" on.click={game.offer_new_cup()}>
+      <button class="small" on.click={heats.offer_new_cup()}>
         <Icon name={icons.rotate_ccw}/>"New Cup"
       </button>
     </header>
     <data_table.Table table={@table} label="Standings" cards={false}>
       view cell(row, field) {
-        line = game.standings.first_where(other => other.entrant.name() == row.team) else return
+        line = heats.standings.first_where(other => other.entrant.name() == row.team) else return
         <Cell line={line} field={field}/>
       }
     </data_table.Table>
