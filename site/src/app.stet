@@ -2,8 +2,10 @@ import widgets/dialog
 import widgets/tabs
 import widgets/toasts
 import ./cup/heats
+import ./cup/standings { Standings }
 import ./game
 import ./practice/practice
+import ./practice/records { SectionRecords }
 import ./rules/cup { Cup }
 import ./rules/logbook { Logbook }
 import ./rules/medals { medal_for }
@@ -14,10 +16,8 @@ import ./views/history { History }
 import ./views/lines { LineChart }
 import ./views/medal { MedalBadge }
 import ./views/planner { Planner }
-import ./views/records { SectionRecords }
 import ./views/sound { SoundButton }
 import ./views/stage { Stage }
-import ./views/standings { Standings }
 import ./warnings { Warnings }
 
 // Only a practice run goes into a logbook, and only asking for a new Cup clears its heats.

@@ -4,6 +4,7 @@ import icons { Icon }
 import extra/data_table
 import ../game
 import ../practice/practice
+import ../practice/sharing { ChallengeButton }
 import ../rules/entry { Entry }
 import ../rules/medals { medal_for }
 import ../rules/timing { Seconds }
@@ -12,7 +13,6 @@ import ../state/setting { PastRun }
 import ../words
 import ./medal { MedalBadge }
 import ./play_button { PlayButton, show_picture }
-import ./sharing { ChallengeButton }
 
 // The figures that the table can be sorted by.
 data Row {

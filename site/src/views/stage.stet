@@ -3,13 +3,13 @@ import browser
 import icons { Icon }
 import ../coach
 import ../cup/heats
+import ../cup/podium { Podium }
 import ../game
 import ../paint/scene { Scene }
 import ../paint/scenery { props_of }
 import ../practice/practice
 import ../state/playback
 import ./play_button { PlayButton }
-import ./podium { Podium }
 import ./result { Briefing, HeatBriefing, Result }
 import ./scoreboard { Scoreboard, Speedometer }
 

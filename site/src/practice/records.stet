@@ -1,7 +1,7 @@
 // The chosen track's section records, and its dream time.
 import ../game
-import ../practice/practice
 import ../rules/timing { Seconds, Section }
+import ./practice
 
 pub view SectionRecords() {
   <section class="records panel">

@@ -1,6 +1,5 @@
 // The ceremony that ends a Cup. Teams that share a place each get a step of that height.
 import icons { Icon }
-import ../cup/heats
 import ../game
 import ../paint/brush { scatter }
 import ../rules/athletes { Athlete }
@@ -8,6 +7,7 @@ import ../rules/medals { Medal }
 import ../rules/standings { Placing, medal_at }
 import ../rules/teams { Entrant }
 import ../words
+import ./heats
 
 const confetti_count = 70
 

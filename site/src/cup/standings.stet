@@ -2,12 +2,12 @@
 import fields
 import icons { Icon }
 import extra/data_table
-import ../cup/heats
 import ../game
 import ../rules/campaign { heat_count }
 import ../rules/standings { Standing }
+import ../views/medal { MedalBadge }
 import ../words
-import ./medal { MedalBadge }
+import ./heats
 
 data Row { team: Text }
 Row is fields.Fields

@@ -3,13 +3,13 @@ import browser
 import icons { Icon }
 import widgets/toasts
 import ../game
-import ../practice/practice
 import ../rules/challenge { Challenge }
+import ./practice
 
 pub view ChallengeButton() {
   best = practice.best else return
 
-  <button class="small" on.click={copy_link(Challenge { track: game.track, plan: best.plan })}>
+  <button class="small" on.click={copy_link(Challenge { track: practice.track, plan: best.plan })}>
     <Icon name={icons.link}/>"Challenge a friend"
   </button>
 }
