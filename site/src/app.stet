@@ -18,6 +18,7 @@ import ./views/medal { MedalBadge }
 import ./views/planner { Planner }
 import ./views/sound { SoundButton }
 import ./views/stage { Stage }
+import ./views/venue_part { VenuePart }
 import ./warnings { Warnings }
 
 // Only a practice run goes into a logbook, and only asking for a new Cup clears its heats.
@@ -61,9 +62,9 @@ view Page() {
         <Stage/>
         // Each track gets new controls, which ends any drag of the last one's.
         <Planner key={game.planned_track}/>
-        if game.venue == :cup { <Standings/> }
+        <VenuePart part={:above_chart}/>
         <LineChart/>
-        if game.venue != :cup { <SectionRecords/> }
+        <VenuePart part={:below_chart}/>
         <History/>
       </tabs.Panel>
     </main>

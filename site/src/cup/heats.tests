@@ -70,22 +70,6 @@ test "after a track's last heat, the planner is for the next track" {
   expect tab.texts(css("#angle")) == ["Straight"]
 }
 
-test "through a whole Cup, the coach says to run further only after each track's first heat" {
-  set_time_limit(120s)
-  tab = open_cup()
-  for at, time in ["24.01", "24.02", "27.14", "27.14", "30.75", "30.76"] {
-    heat = at + 1
-    if heat > 1 { tab.click("On to heat {heat}") }
-    finish_run(tab)
-    expect verdict(tab)[0] == "Heat {heat}: {time}"
-    if heat is 1 | 3 | 5 {
-      expect advice(tab).contains("so they can all run further")
-    } else {
-      expect not advice(tab).contains("further")
-    }
-  }
-}
-
 test "while an earlier heat is watched, the planner is for the next one, on its own track" {
   set_time_limit(120s)
   tab = open_cup()

@@ -1,6 +1,5 @@
 // The ceremony that ends a Cup. Teams that share a place each get a step of that height.
 import icons { Icon }
-import ../game
 import ../paint/brush { scatter }
 import ../rules/athletes { Athlete }
 import ../rules/medals { Medal }

@@ -2,7 +2,6 @@
 import fields
 import icons { Icon }
 import extra/data_table
-import ../game
 import ../rules/campaign { heat_count }
 import ../rules/standings { Standing }
 import ../views/medal { MedalBadge }

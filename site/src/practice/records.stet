@@ -1,5 +1,4 @@
 // The chosen track's section records, and its dream time.
-import ../game
 import ../rules/timing { Seconds, Section }
 import ./practice
 

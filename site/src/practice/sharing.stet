@@ -2,7 +2,6 @@
 import browser
 import icons { Icon }
 import widgets/toasts
-import ../game
 import ../rules/challenge { Challenge }
 import ./practice
 

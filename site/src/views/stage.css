@@ -3,8 +3,7 @@
 
 footer { position: absolute; inset: auto 14px 14px; display: flex; gap: 10px; align-items: end; justify-content: space-between }
 .buttons { display: flex; flex-wrap: wrap; gap: 8px; align-items: end; justify-content: end }
-.buttons button { white-space: nowrap }
-.go { height: 52px; padding-inline: 24px; box-shadow: 0 6px 20px rgb(120 10 20 / 40%); font-size: 1.2rem; font-style: italic; font-weight: 800 }
+.buttons :global(button) { white-space: nowrap }
 
 .call {
   margin: 0;
@@ -34,6 +33,6 @@ footer { position: absolute; inset: auto 14px 14px; display: flex; gap: 10px; al
   .stage { height: 540px; min-height: 0 }
   footer { flex-direction: column; align-items: stretch }
   .buttons { flex-flow: row nowrap }
-  .buttons button { flex: 1; height: 46px; padding-inline: 10px }
+  .buttons :global(button) { flex: 1; height: 46px; padding-inline: 10px }
   .call { position: absolute; bottom: 66px; font-size: 1.05rem }
 }
