@@ -26,6 +26,7 @@ pub fn open_phone() -> BrowserTab {
 }
 
 pub fn marks(tab: BrowserTab) -> List<Text> { tab.texts(css(".pusher .figure")) }
+pub fn order(tab: BrowserTab) -> List<Text> { tab.texts(css(".pusher h3")) }
 pub fn points(tab: BrowserTab) -> List<Text> { tab.texts(css(".legs strong")) }
 pub fn splits(tab: BrowserTab) -> List<Text> { tab.texts(css(".split")) }
 pub fn times(tab: BrowserTab) -> List<Text> { tab.texts(css(".history .time")) }

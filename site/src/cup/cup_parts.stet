@@ -3,6 +3,7 @@ import ../state/playback
 import ../views/main_button { MainButton }
 import ../views/part { Part }
 import ./heat_cards { HeatBriefing, HeatResult }
+import ./heat_plan { Legs, PlanHeading, PointsRule }
 import ./heats
 import ./podium { Podium }
 import ./standings { Standings }
@@ -13,8 +14,12 @@ pub view CupPart(part: Part) {
     :briefing => if not heats.cup.is_over() { <HeatBriefing/> }
     :result => <HeatResult/>
     :buttons => <NextButton/>
+    :plan_heading => <PlanHeading/>
+    :athlete_note(athlete) => <Legs athlete={athlete}/>
+    :plan_note => <PointsRule/>
     :above_chart => <Standings/>
-    :below_chart => {}
+    :history_heading => <h2>"Our heats"</h2>
+    :below_chart | :run_actions(_) => {}
   }
 }
 

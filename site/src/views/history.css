@@ -8,7 +8,6 @@ header { display: flex; flex-wrap: wrap; gap: 8px; align-items: center; justify-
 .time .behind { font-weight: 400 }
 .jump { padding: 1px 7px; border-radius: 99px; background: var(--raised); color: var(--suit); font-size: 0.78rem; white-space: nowrap }
 .failed { color: var(--faint); text-decoration: line-through var(--behind) 2px }
-[aria-pressed="true"] { color: var(--amber) }
 
 /* The table's rows become cards at this width, and would give each figure a line of its own. */
 @media (max-width: 48rem) {
@@ -23,5 +22,5 @@ header { display: flex; flex-wrap: wrap; gap: 8px; align-items: center; justify-
   .summary { gap: 2px 4px }
   .jump { padding-inline: 4px; font-size: 0.72rem }
   .actions { display: flex; gap: 0; justify-content: space-between }
-  .actions button { padding-inline: 6px }
+  .actions :global(button) { padding-inline: 6px }
 }

@@ -1,18 +1,16 @@
-// The logbook for the chosen track, or our heats in the Cup.
+// The list of past runs.
 import fields
 import icons { Icon }
 import extra/data_table
 import ../game
-import ../practice/practice
-import ../practice/sharing { ChallengeButton }
 import ../rules/entry { Entry }
 import ../rules/medals { medal_for }
 import ../rules/timing { Seconds }
-import ../state/plans
 import ../state/setting { PastRun }
 import ../words
 import ./medal { MedalBadge }
 import ./play_button { PlayButton, show_picture }
+import ./venue_part { VenuePart }
 
 // The figures that the table can be sorted by.
 data Row {
@@ -54,12 +52,7 @@ pub view History() {
   live table = data_table.table(@rows, row => "{row.number}", @columns, default_sort: "-number")
 
   <section class="history panel">
-    <header>
-      <h2>
-        if game.venue == :cup { "Our heats" } else { "Runs on {game.track.label}" }
-      </h2>
-      if game.venue != :cup { <ChallengeButton/> }
-    </header>
+    <header><VenuePart part={:history_heading}/></header>
     <data_table.Table
       table={@table}
       label="{words.capitalized(game.noun)}s"
@@ -132,25 +125,6 @@ view Actions(entry: Entry) {
     >
       <Icon name={icons.play}/>"Watch"
     </PlayButton>
-    if game.venue == :cup { return }
-    <button
-      class="ghost small"
-      aria-label="Compare with run {entry.number}"
-      aria-pressed={practice.pinned == entry.number}
-      on.click={practice.toggle_pin(entry.number)}
-    >
-      <Icon name={icons.ghost}/>"Compare"
-    </button>
-    // Taking up a plan twice is the same as once, so this needn't be a PlayButton.
-    <button
-      class="ghost small"
-      aria-label="Use the plan of run {entry.number}"
-      on.click={
-        plans.adopt(game.planned_track, entry.plan)
-        show_picture()
-      }
-    >
-      <Icon name={icons.undo_2}/>"Use plan"
-    </button>
+    <VenuePart part={:run_actions(entry)}/>
   </span>
 }

@@ -11,7 +11,7 @@
 }
 
 section { display: grid; gap: 6px }
-header { display: flex; gap: 8px; align-items: baseline; justify-content: space-between }
+.planner :global(header) { display: flex; gap: 8px; align-items: baseline; justify-content: space-between }
 
 .crew { display: grid; gap: clamp(6px, 4dvh - 26px, 14px) }
 .crew :global(li) { padding: 8px 12px 8px 2px; border: 0; border-radius: 10px; background: var(--raised) }
@@ -19,10 +19,6 @@ header { display: flex; gap: 8px; align-items: baseline; justify-content: space-
 .pusher { display: grid; flex: 1; gap: 3px; min-width: 0 }
 .pusher h3 { color: var(--suit); font-size: 1rem; font-style: italic; font-weight: 800 }
 .pusher header small { flex: 1 }
-
-.legs { display: flex; gap: 8px; justify-content: space-between; margin: 0 }
-.tired strong { color: #ffb86b }
-.heat h2 { color: var(--amber) }
 
 .limits { display: grid; grid-template-columns: 1fr 1.15fr; gap: 12px }
 .gauge { white-space: nowrap }
@@ -40,7 +36,7 @@ circle { fill: var(--suit); stroke: var(--night); stroke-width: 1.5 }
 
 @media (max-width: 900px) {
   .planner { grid-area: auto }
-  header { flex-wrap: wrap; row-gap: 0 }
+  .planner :global(header) { flex-wrap: wrap; row-gap: 0 }
 }
 
 @media (max-width: 370px) {

@@ -1,6 +1,5 @@
 // The controls for the plan: the opening angle, the boarding order and the marks.
 import extra/sortable { Sortable }
-import ../cup/heats
 import ../game
 import ../rules/athletes { Athlete }
 import ../rules/campaign { easy_mark, points_for }
@@ -9,21 +8,14 @@ import ../rules/plan { Seat, earliest_mark, latest_mark, widest_angle }
 import ../state/plans
 import ../words
 import ./slider { Slider }
+import ./venue_part { VenuePart }
 
 // A speed gauge starts from 25 km/h, since the sled is faster than that at any mark.
 const gauge_floor = 250
 
 pub view Planner() {
   <aside class="planner panel" aria-label="Your plan">
-    if game.venue == :cup {
-      <header class="heat">
-        <h2>
-          "Plan for "
-          if not heats.cup.is_over() { "heat {heats.planned_heat}, " }
-          {game.planned_track.label}
-        </h2>
-      </header>
-    }
+    <VenuePart part={:plan_heading}/>
     <Aim/>
     <section>
       <header>
@@ -47,12 +39,7 @@ pub view Planner() {
           " The bars show the jumps in {game.noun} {last.number}."
         }
       </small>
-      if game.venue == :cup {
-        <small>
-          "Each meter beyond {easy_mark} adds a point, and each point takes 0.1 km/h off both speeds. "
-          "Points are halved after heats 2 and 4."
-        </small>
-      }
+      <VenuePart part={:plan_note}/>
     </section>
     <Seating/>
   </aside>
@@ -85,7 +72,7 @@ view Pusher(athlete: Athlete) {
       <small>"{athlete.kilograms} kg, runs {words.speed(game.tiredness.pace(athlete))} km/h"</small>
       <span class="figure">"{@mark} m"</span>
     </header>
-    if game.venue == :cup { <Legs athlete={athlete}/> }
+    <VenuePart part={:athlete_note(athlete)}/>
     <Slider
       label="How far {athlete.label} runs"
       reading="{@mark} meters"
@@ -96,20 +83,6 @@ view Pusher(athlete: Athlete) {
     />
     <Limits athlete={athlete}/>
   </div>
-}
-
-view Legs(athlete: Athlete) {
-  live points = game.tiredness.points(athlete)
-
-  <p class="legs" class.tired={@points > 0}>
-    <small>
-      <strong>{@points.with_noun("point", "points")}</strong>
-      ", catches {words.speed(game.tiredness.catch_speed(athlete))} km/h"
-    </small>
-    if not heats.cup.is_over() {
-      <small>"Mark adds {points_for(game.plan.mark_of(athlete))}"</small>
-    }
-  </p>
 }
 
 // An athlete's two limits as they were for the last jump, and how near them it was.

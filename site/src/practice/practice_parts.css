@@ -1,0 +1,1 @@
+[aria-pressed="true"] { color: var(--amber) }
