@@ -5,6 +5,7 @@ import ../rules/entry { Entry }
 import ../rules/logbook { Logbook, most_runs }
 import ../rules/records { Records }
 import ../rules/run { Run }
+import ../rules/tiredness { fresh }
 import ../rules/tracks { Track }
 import ../state/playback
 
@@ -24,6 +25,8 @@ pub fn records_on(track: Track) -> Records? {
 // Keeps a run if the logbook can count it, and returns the number that it's shown under either way.
 // The run numbered `chosen` isn't dropped to make room.
 pub fn record(run: Run, chosen: Int?) -> Int {
+  proved require run.crew.tiredness == fresh
+
   (number, is_kept) = @saved.change(books => {
     edit book = books.get_or_insert(run.track, Logbook())
 
