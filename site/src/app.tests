@@ -1,6 +1,26 @@
 import test_tabs { css, open_tab, role, wait }
+import ./helpers { finish_run, marks, open_page, order, times, verdict }
 
 with test_tabs
+
+test "the first two runs go as README.md shows them" {
+  tab = open_page()
+  expect tab.is_visible(role(:img, "The sled on Cowbell Meadow")) and tab.is_visible("Straight")
+  expect order(tab) == ["Bruno", "Ingrid", "Kofi", "Pip"]
+  expect marks(tab) == ["14 m", "18 m", "22 m", "26 m"]
+  finish_run(tab)
+  expect verdict(tab)[0] == "Your best: 24.01"
+
+  for (name, meters) in [("Bruno", "22"), ("Ingrid", "26"), ("Kofi", "30"), ("Pip", "34")] {
+    tab.type("How far {name} runs", meters)
+  }
+
+  finish_run(tab)
+  expect verdict(tab) == ["Your best: 22.96", "1.05 faster than run 1. Gold is 0.01 away."]
+  expect times(tab) == ["22.96", "24.01"]
+  expect tab.texts(css(".reading")).join(" ").replace(" (record)", "")
+    == "2 6.75 6.72 5.11 4.38 1 7.18 7.12 5.25 4.46"
+}
 
 test "each track has its own sky, and the choice outlasts a reload" {
   tab = open_tab("/")
