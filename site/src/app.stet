@@ -2,13 +2,10 @@ import widgets/dialog
 import widgets/tabs
 import widgets/toasts
 import ./cup/heats
-import ./cup/standings { Standings }
 import ./game
 import ./practice/practice
-import ./practice/records { SectionRecords }
 import ./rules/cup { Cup }
 import ./rules/logbook { Logbook }
-import ./rules/medals { medal_for }
 import ./rules/tracks { Track }
 import ./state/venue { Venue }
 import ./views/double_press
@@ -46,9 +43,7 @@ view Page() {
         view label(venue) {
           if venue is :practice(track) {
             {track.label}
-            if practice.medal_on(track) is some(medal) {
-              <MedalBadge medal={medal}/>
-            }
+            if practice.medal_on(track) is some(medal) { <MedalBadge medal={medal}/> }
           } else {
             "The Cup"
             if heats.best_medal is some(medal) { <MedalBadge medal={medal}/> }

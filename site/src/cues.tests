@@ -1,4 +1,4 @@
-import ./rules/samples { on_meadow, with_marks }
+import ./rules/samples { on_meadow }
 
 test "each moment sounds once, in its turn" {
   ride = on_meadow([22, 26, 30, 56])

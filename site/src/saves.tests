@@ -1,9 +1,9 @@
 // What the page does when a save is damaged, or can't be made.
 import json
-import test_tabs { BrowserTab, css, role }
+import test_tabs { css, role }
 import ./helpers { edit_save, finish_run, open_cup, open_page, race, saved, times, verdict }
 import ./rules/entry { Entry }
-import ./rules/samples { bold, on_meadow, with_marks }
+import ./rules/samples { bold, on_meadow }
 
 with test_tabs
 

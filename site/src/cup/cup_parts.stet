@@ -48,7 +48,7 @@ view NextButton() {
     }
   }
 
-  // A held Enter would otherwise run through all six heats.
+  // Stet presses any button just once for a held Enter. This makes sure, with six heats at stake.
   <MainButton
     label={@label}
     on.press={press()}

@@ -1,13 +1,13 @@
 // The Cup as it's played on the page.
 import json
-import test_tabs { BrowserTab, css, role, wait }
+import test_tabs { css, role, wait }
 import ../helpers {
-  advice, edit_save, finish_run, load_plan, marks, open_cup, open_page, points, race, race_heats,
-  splits, times, verdict,
+  advice, finish_run, load_plan, marks, open_cup, open_page, points, race, race_heats, splits,
+  times, verdict,
 }
 import ../rules/cup { Cup }
 import ../rules/plan { Plan }
-import ../rules/samples { bold, plan_of, reordered, steady_plans, with_marks }
+import ../rules/samples { bold, reordered, steady_plans, with_marks }
 
 with test_tabs
 

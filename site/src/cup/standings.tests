@@ -1,6 +1,6 @@
 import test_tabs { BrowserTab, css, role, wait }
-import ../helpers { finish_run, load_plan, open_cup, points, race, race_heats }
-import ../rules/samples { bold, plan_of, reordered, steady_plans, winning_plans, with_marks }
+import ../helpers { load_plan, open_cup, points, race_heats }
+import ../rules/samples { bold, reordered, steady_plans, winning_plans }
 
 with test_tabs
 

@@ -1,7 +1,5 @@
-import test_tabs { BrowserTab, css, role, wait }
-import ../helpers {
-  advice, finish_run, load_plan, open_cup, open_page, race, splits, times, verdict,
-}
+import test_tabs { css, role, wait }
+import ../helpers { advice, finish_run, load_plan, open_page, race, splits, times, verdict }
 import ../rules/samples { bold, crashing_plan, golden_plan, with_marks }
 
 with test_tabs

@@ -1,6 +1,6 @@
 import json
 import ./samples {
-  bold, campaign_of, crashing_plan, plan_of, reordered, steady_plans, winning_plans, with_marks,
+  bold, campaign_of, crashing_plan, reordered, steady_plans, winning_plans, with_marks,
 }
 
 fn times(campaign: Campaign) -> List<Seconds?> { campaign.heats.map(entry => entry.time()) }

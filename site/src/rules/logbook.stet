@@ -1,11 +1,9 @@
 // The runs that have been made on one track.
 import json { Json }
-import ./crew { Crew, follows_order, is_aboard }
 import ./entry { Entry }
-import ./plan { Plan }
 import ./records { Record, Records, are_records, records_of }
 import ./run { Run }
-import ./timing { Seconds, Section, Timesheet, is_official }
+import ./timing { Seconds, Section }
 import ./tiredness { fresh }
 
 pub const capacity = 40

@@ -2,6 +2,7 @@ import json
 import ./course { Course }
 import ./samples { crashing_plan, glacier_plans, on_meadow, with_marks }
 import ./tracks { Track }
+import ./plan { Plan }
 
 test "a faster run that's an athlete short isn't the best, and a tie goes to the earlier run" {
   var book = Logbook()

@@ -1,4 +1,4 @@
-import ./samples { Choices, on_meadow, plan_of, usual_order, with_marks }
+import ./samples { Choices, on_meadow }
 
 test "the first plan gets everyone down every track" {
   track = each(Track.meadow, Track.gorge, Track.glacier)

@@ -4,12 +4,11 @@ import icons { Icon }
 import extra/data_table
 import ../game
 import ../rules/entry { Entry }
-import ../rules/medals { medal_for }
 import ../rules/timing { Seconds }
 import ../state/setting { PastRun }
 import ../words
 import ./medal { MedalBadge }
-import ./play_button { PlayButton, show_picture }
+import ./play_button { PlayButton }
 import ./venue_part { VenuePart }
 
 // The figures that the table can be sorted by.
@@ -91,9 +90,7 @@ view Time(past: PastRun) {
 
   <span class="time" class.ahead={past.is_best}>
     if entry.time() is some(time) {
-      if past.medal is some(medal) {
-        <MedalBadge medal={medal}/>
-      }
+      if past.medal is some(medal) { <MedalBadge medal={medal}/> }
       "{time}"
     } else if entry.sheet.is_finished() {
       <span class="behind">"{entry.crew.places.count(place => place.is_taken())} of 4 aboard"</span>

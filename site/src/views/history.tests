@@ -1,5 +1,5 @@
 import test_tabs { BrowserTab, css, role }
-import ../helpers { edit_save, finish_run, load_runs, marks, open_page, race, saved, times }
+import ../helpers { finish_run, load_runs, marks, open_page, race, times }
 import ../rules/plan { Plan }
 import ../rules/samples { bold, crashing_plan, with_marks }
 

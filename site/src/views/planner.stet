@@ -2,7 +2,6 @@
 import extra/sortable { Sortable }
 import ../game
 import ../rules/athletes { Athlete }
-import ../rules/campaign { easy_mark, points_for }
 import ../rules/crew { planned_balance }
 import ../rules/plan { Seat, earliest_mark, latest_mark, widest_angle }
 import ../state/plans

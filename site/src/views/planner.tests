@@ -1,8 +1,6 @@
 import test_tabs { BrowserTab, css, open_tab, wait }
-import ../helpers {
-  finish_run, load_plan, marks, open_cup, open_page, open_phone, order, points, race,
-}
-import ../rules/samples { bold, golden_plan, plan_of, reordered, with_marks }
+import ../helpers { finish_run, marks, open_cup, open_page, open_phone, order, race }
+import ../rules/samples { golden_plan, with_marks }
 
 with test_tabs
 

@@ -1,4 +1,4 @@
-import test_tabs { BrowserTab, css, role, wait }
+import test_tabs { css, role, wait }
 import ../helpers { load_plan, open_page, race, splits }
 import ../rules/samples { bold, with_marks }
 
