@@ -151,7 +151,7 @@ panics or hangs.
 | Subject | Proved | Only tested |
 |-|-|-|
 | The plan | A plan has each athlete once, and its marks are in range, in order and 2 m apart or more. Moving a mark shunts the others no further than it must, and moving an athlete keeps the rest in order. The balance that's worked out for an order is the sled's once all four are in. | The controls are only tested, with swipes, double presses and drags that outlast a track. |
-| Boarding | Each athlete jumps in the fiftieth of a second in which they reach their mark. A jump succeeds exactly when its gap and speed are both within that athlete's limits, however tired they are. Rounding neither lets anyone in nor keeps anyone out. | Tests cover how the gap and the speed build up, and that neither is negative before it's rounded. |
+| Boarding | Each athlete jumps in the fiftieth of a second in which they reach their mark. A jump succeeds exactly when its gap and speed are both within that athlete's limits, however tired they are. Both figures are rounded up, which neither lets anyone in nor keeps anyone out. | Tests cover how the gap and the speed build up, and that neither is negative before it's rounded. |
 | Weight | At every step of the race, the sled slides with the weight and balance of itself and those aboard. A miss leaves its place and motion as they were. | Tests cover what weight and balance do to the ride, how a landing rocks the sled, and that the push is that of those who are still running. |
 | Times | A run has a time exactly when it has all four athletes aboard and all four splits. Each split is a positive whole number of hundredths, and they add up to the time. A sled gets a split exactly when it reaches that gate upright, and one that overturns has no time. | Tests cover where the gates stand, the instant at which the clock is read, how hard a blow overturns the sled, and that every run ends in a finish or a crash. |
 | Medals | A time wins the best medal whose target it meets, and a run with no time wins none. The next medal to aim for is the easiest that it misses. | A test wins gold on every track. |
@@ -185,6 +185,8 @@ and the total, and generated logbooks with a plain list of every run that was ma
   of runs that have already left its logbook, with no warning.
 - A full logbook drops a run as the new one sets off, so a row with a marked record can vanish while the sled is
   still on the ice. The record itself stays.
+- A run that's on the ice is kept out of the records only while it's in the logbook, from which another tab's
+  runs could drop it.
 - Push off takes the place of a button such as "On to heat 2", so a slow double tap on that, with about a third
   of a second or more between the taps, runs the heat.
 - With forced colors, the chart's key is the same for every run, and the bars on the athletes' cards vanish,
